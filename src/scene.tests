@@ -1,0 +1,30 @@
+// What the scenes share. A scene runs the real server beside an empty database, on a simulated
+// network and clock.
+import json
+import server/db { Schema }
+import server/scenarios { Reply, TestClient, anonymous, as_user }
+import server/test_db
+import ./database
+import ./main as server
+
+pub const admin_password: Str = "the admin's password for tests"
+
+pub fn with_server(scene: fn()) {
+  settings: List<Text> = ["ADMIN_NAME=admin", "ADMIN_PASSWORD={admin_password}"]
+  test_db.run(server.main, database.Migrations.steps, settings: settings, scene)
+}
+
+pub fn try_log_in(name: Str, password: Str) -> Reply {
+  anonymous().post("/login", json.object().put("name", name).put("password", password).finish())
+}
+
+pub fn admin() -> TestClient {
+  as_user("admin").with_login(try_log_in("admin", admin_password))
+}
+
+pub fn try_add_route(engineer: TestClient, name: Str, min_section_m: Int) -> Reply {
+  engineer.post(
+    "/routes",
+    json.object().put("name", name).put("min_section_m", min_section_m).finish(),
+  )
+}
