@@ -7,11 +7,11 @@ import server/http { Created }
 import server/row_ids { Id }
 import server/verbs { Verbs }
 import ./access { Engineer, Routes }
+import ./units { MinLength }
 
 pub fn add_routes(edit router: http.Router<Text>) { router.change("POST /routes", add_route) }
 
 type RouteName = Text where 1 <= it.char_count() <= 200
-type MinLength = Int where it >= 1
 
 data Route is Json, Row { id: Id<Routes>, name: Text, min_section_m: MinLength }
 data NewRoute is Json { name: RouteName, min_section_m: MinLength }

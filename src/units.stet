@@ -1,0 +1,14 @@
+// What's measured, and how large it can be.
+
+// A profiler takes one reading for each stretch of this many metres.
+pub const spacing_m = 10
+
+// One survey can cover 2,000 km.
+pub const max_readings = 200_000
+
+// Any one unit will do, such as IRI in m/km or in inches a mile.
+pub type Measure = Decimal(3)
+pub type Roughness = Measure where 0 <= it <= 10_000
+
+// A minimum section length, in metres. It needn't be a whole number of readings.
+pub type MinLength = Int where it >= 1
