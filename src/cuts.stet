@@ -1,0 +1,113 @@
+// Chooses which turns of the running sum become cuts. Places and lengths are counts of readings.
+import ./cumulative { is_turn }
+import ./units { Roughness, max_readings }
+
+// Returns the places where the sections meet, in order, with the survey's start and end.
+pub fn boundaries(readings: [Roughness], shortest: Int) -> List<Int> uses nothing {
+  require 1 <= readings.size <= max_readings and shortest >= 1
+  claim result.size >= 2 and result[0] == 0 and result[result.size - 1] == readings.size
+  claim every place in result { 0 <= place <= readings.size }
+  claim every at in 1..result.size { result[at] - result[at - 1] >= min(shortest, readings.size) }
+
+  // **Only at turns.** The road is cut only where the running sum changes direction.
+  claim every at in 1..result.size - 1 { is_turn(readings, result[at]) }
+
+  // **At every turn that fits.** A turn is passed over only if cutting there too would leave a
+  // section that's too short.
+  claim every place in 0..readings.size {
+    if is_turn(readings, place) {
+      any cut in result { is_near(cut, place, shortest) }
+    }
+  }
+
+  is_cut = spread_out(ranked_turns(readings, shortest), readings.size, shortest)
+  var places: List<Int> = [0]
+  for place in 1..readings.size {
+    invariant places.size >= 1 and places[0] == 0
+    invariant every done in places { 0 <= done < place }
+    invariant every at in 1..places.size { is_cut[places[at]] }
+    invariant every at in 1..places.size { places[at] - places[at - 1] >= shortest }
+    invariant every done in 1..place {
+      if is_cut[done] { places.has(done) }
+    }
+
+    if is_cut[place] { places.push(place) }
+  }
+
+  places.push(readings.size)
+  places
+}
+
+pub spec fn is_near(a: Int, b: Int, shortest: Int) -> Bool { a - b < shortest and b - a < shortest }
+
+// Returns the turns that are far enough from both ends, sharpest first. The sort is stable, so
+// equally sharp ones stay in road order.
+fn ranked_turns(readings: [Roughness], shortest: Int) -> List<Int> {
+  require readings.size <= max_readings and shortest >= 1
+  claim every place in result {
+    is_turn(readings, place) and shortest <= place <= readings.size - shortest
+  }
+
+  claim every place in shortest..=readings.size - shortest {
+    if is_turn(readings, place) { result.has(place) }
+  }
+
+  sums = cumulative.differences(readings)
+  cumulative.turns(readings)
+    .filter(place => shortest <= place <= readings.size - shortest)
+    .sorted_by(place => -sharpness(sums, place, shortest))
+}
+
+// How much the road just after a place differs from the road just before it.
+fn sharpness(sums: [Int], place: Int, reach: Int) -> Int {
+  after = sums[place + reach] - sums[place]
+  before = sums[place] - sums[place - reach]
+  (after - before).abs()
+}
+
+// Takes each candidate in turn, unless it's too near one that was taken already. Returns whether
+// each place was taken. Those that are taken mark their surroundings, so the work is linear.
+fn spread_out(candidates: [Int], size: Size, shortest: Int) -> List<Bool> {
+  require shortest >= 1
+  require every place in candidates { shortest <= place <= size - shortest }
+  claim result.size == size
+  claim every place in 0..size {
+    if result[place] { candidates.has(place) }
+  }
+
+  claim every a in 0..size {
+    every b in 0..a {
+      if result[a] and result[b] { a - b >= shortest }
+    }
+  }
+
+  claim every place in candidates {
+    any cut in 0..size { result[cut] and is_near(cut, place, shortest) }
+  }
+
+  var is_cut = List.filled(size, false), is_crowded = List.filled(size, false)
+  for at, place in candidates {
+    invariant is_cut.size == size and is_crowded.size == size
+    invariant every cut in 0..size {
+      if is_cut[cut] { candidates.has(cut) }
+    }
+
+    invariant every a in 0..size {
+      every b in 0..a {
+        if is_cut[a] and is_cut[b] { a - b >= shortest }
+      }
+    }
+
+    invariant every spot in 0..size {
+      is_crowded[spot] == any cut in 0..size { is_cut[cut] and is_near(cut, spot, shortest) }
+    }
+
+    invariant every done in candidates[..at] { is_crowded[done] }
+
+    if is_crowded[place] { continue }
+    is_cut[place] = true
+    for near in place - shortest + 1..place + shortest { is_crowded[near] = true }
+  }
+
+  is_cut
+}
