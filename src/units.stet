@@ -12,3 +12,6 @@ pub type Roughness = Measure where 0 <= it <= 10_000
 
 // A minimum section length, in metres. It needn't be a whole number of readings.
 pub type MinLength = Int where it >= 1
+
+// Metres along a route, from its own origin. No road comes near this limit.
+pub type Position = Int where 0 <= it <= 100_000_000
