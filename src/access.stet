@@ -3,7 +3,7 @@
 
 import sql
 import server/auth
-import server/http { SignedIn }
+import server/http { SignedIn, Staff }
 import server/members_sql
 import server/row_ids
 import server/tables
@@ -16,6 +16,7 @@ pub const accounts = members_sql.Accounts {}
 pub const admin_role = 1
 
 pub type Engineer = SignedIn<Text>
+pub type Admin = Staff<Text>
 
 pub fn sign_in(request: http.SignInRequest) -> auth.SignIn<Text> {
   members_sql.identify_caller(request, accounts)

@@ -1,14 +1,58 @@
-// Engineers log in with a name and a password.
+// An admin adds and removes engineers, who log in with a name and a password.
+import json { Json }
+import server/account { Password }
+import server/db { Tx }
 import server/http { Anyone, NoLimit, Request, Response }
-import server/members
+import server/members { Member }
+import server/members_sql
 import server/verbs { Verbs }
-import ./access { accounts }
+import ./access { Admin, Engineer, accounts }
 
 pub fn add_routes(edit router: http.Router<Text>) {
-  router.with(members.slow, group => group.write("POST /login", log_in))
+  router.with(members.slow, group => {
+    group.write("POST /login", log_in)
+    group.write("POST /password", change_password)
+    group.write("POST /engineers", add_engineer)
+  })
+
+  router.write("POST /logout", log_out)
+  router.read("GET /engineers", list_engineers)
+  router.change("DELETE /engineers/:id", remove_engineer)
 }
 
 // The library slows down whoever guesses at passwords.
 fn log_in(_: Anyone<NoLimit>, request: Request) -> Response {
   members.log_in_by_name(request, accounts)
+}
+
+fn log_out(engineer: Engineer, request: Request) -> Response {
+  members.log_out(request, engineer, accounts)
+}
+
+data Passwords is Json { password: Password, new_password: Password }
+
+// This ends all of their sessions, and replies with a new one.
+fn change_password(engineer: Engineer, request: Request, sent: Passwords) -> Response {
+  members.new_password(
+    request,
+    engineer,
+    sent.password,
+    sent.new_password,
+    accounts,
+    (_, member) => { member.to_response() },
+  )
+}
+
+fn add_engineer(_: Admin, request: Request) -> Response {
+  members.sign_up(request, members.login_in(request, "name"), accounts, (_, member) => {
+    member.to_member().to_response(201)
+  })
+}
+
+data Engineers is Json { items: List<Member> }
+
+fn list_engineers(_: Admin) -> Engineers { Engineers { items: members_sql.list().items } }
+
+fn remove_engineer(admin: Admin, edit tx: Tx, id: Str) {
+  members.remove_account(edit tx, id, members.as_staff(admin), accounts)
 }

@@ -28,3 +28,10 @@ pub fn try_add_route(engineer: TestClient, name: Str, min_section_m: Int) -> Rep
     json.object().put("name", name).put("min_section_m", min_section_m).finish(),
   )
 }
+
+pub fn add_engineer(name: Str) -> TestClient {
+  password = "{name}'s first password"
+  body = json.object().put("name", name).put("password", password).finish()
+  expect admin().post("/engineers", body).status() == 201
+  as_user(name).with_login(try_log_in(name, password))
+}
