@@ -2,11 +2,13 @@
 // functions, so a handler can't forget whose the rows are.
 
 import sql
+import server/api_keys_sql
 import server/auth
-import server/http { SignedIn, Staff }
+import server/http { SignedIn }
 import server/members_sql
 import server/row_ids
 import server/tables
+import server/verbs
 
 // ## Callers
 
@@ -16,10 +18,26 @@ pub const accounts = members_sql.Accounts {}
 pub const admin_role = 1
 
 pub type Engineer = SignedIn<Text>
-pub type Admin = Staff<Text>
+pub type Admin = verbs.HasRole<Text, admin_role>
 
 pub fn sign_in(request: http.SignInRequest) -> auth.SignIn<Text> {
-  members_sql.identify_caller(request, accounts)
+  by_session = members_sql.identify_caller(request, accounts)
+  if by_session is not :unknown { return by_session }
+  api_keys_sql.by_api_key(request.bearer(), members_sql.account_of)
+}
+
+// A truck's key works only on routes with these options, and an engineer's session only elsewhere.
+pub const for_trucks = http.Options { caller_kinds: ["device"] }
+
+pub type Device = SignedIn<Text>
+
+// The truck whose key a request has. Only this module makes one.
+pub type Truck { pub readonly id: Int }
+
+pub fn find_truck(device: Device) -> Truck { truck_named(api_keys_sql.device_of(device)) }
+
+fn truck_named(device_id: Str) -> Truck {
+  Truck { id: device_id.to_int() else panic("a device's id is its truck's") }
 }
 
 // ## Tables
@@ -34,3 +52,14 @@ pub Routes is row_ids.Table {
 }
 
 pub fn routes(_: Engineer) -> sql.Writable<Routes, sql.Everyone> { Routes.rows() }
+
+pub type Trucks {}
+Trucks is tables.Shared { name = "truck" }
+
+pub Trucks is row_ids.Table {
+  Key = Int
+  fn column() -> row_ids.Column { Trucks.whole().ids_in("id") }
+}
+
+pub fn trucks(_: Engineer) -> sql.Rows<Trucks> { Trucks.rows().read_only() }
+pub fn trucks_for_admin(_: Admin) -> sql.Writable<Trucks, sql.Everyone> { Trucks.rows() }

@@ -53,6 +53,6 @@ data Engineers is Json { items: List<Member> }
 
 fn list_engineers(_: Admin) -> Engineers { Engineers { items: members_sql.list().items } }
 
-fn remove_engineer(admin: Admin, edit tx: Tx, id: Str) {
+fn remove_engineer(admin: http.Staff<Text>, edit tx: Tx, id: Str) {
   members.remove_account(edit tx, id, members.as_staff(admin), accounts)
 }

@@ -1,4 +1,5 @@
 // The tables, and the rules that the database itself keeps.
+import server/api_keys_sql
 import server/db
 import server/idempotency_sql
 import server/members_sql
@@ -23,6 +24,11 @@ pub Migrations is db.Schema {
           name text not null unique,
           min_section_m bigint not null check (min_section_m >= 1))
         """,
+    ),
+    api_keys_sql.create_table,
+    db.step(
+      "create_truck",
+      "create table truck (id bigserial primary key, name text not null unique)",
     ),
   ]
 }

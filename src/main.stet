@@ -14,10 +14,12 @@ import ./access
 import ./accounts
 import ./database
 import ./roads
+import ./trucks
 
 fn add_routes(edit router: http.Router<Text>) {
   accounts.add_routes(edit router)
   roads.add_routes(edit router)
+  trucks.add_routes(edit router)
   router.health("/healthz", () => true)
 }
 

@@ -35,3 +35,16 @@ pub fn add_engineer(name: Str) -> TestClient {
   expect admin().post("/engineers", body).status() == 201
   as_user(name).with_login(try_log_in(name, password))
 }
+
+pub fn try_new_key(caller: TestClient, truck_id: Int, password: Str = admin_password) -> Reply {
+  caller.post("/trucks/{truck_id}/key", json.object().put("password", password).finish())
+}
+
+pub fn with_key(name: Str, issued: Reply) -> TestClient {
+  as_user(name).with_header("authorization", "Bearer {issued.text_at("key")}")
+}
+
+pub fn add_truck(boss: TestClient, name: Str) -> TestClient {
+  id = boss.post("/trucks", json.object().put("name", name).finish()).int_at("id")
+  with_key(name, try_new_key(boss, id))
+}
