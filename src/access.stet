@@ -4,6 +4,7 @@
 import sql
 import server/api_keys_sql
 import server/auth
+import server/db { Tx }
 import server/http { SignedIn }
 import server/members_sql
 import server/row_ids
@@ -36,6 +37,11 @@ pub type Truck { pub readonly id: Int }
 
 pub fn find_truck(device: Device) -> Truck { truck_named(api_keys_sql.device_of(device)) }
 
+// Revoking the key waits for this transaction, so nothing is saved under a key that has ended.
+pub fn lock_truck(edit tx: Tx, device: Device) -> Truck {
+  truck_named(api_keys_sql.lock_device(edit tx, device))
+}
+
 fn truck_named(device_id: Str) -> Truck {
   Truck { id: device_id.to_int() else panic("a device's id is its truck's") }
 }
@@ -52,6 +58,7 @@ pub Routes is row_ids.Table {
 }
 
 pub fn routes(_: Engineer) -> sql.Writable<Routes, sql.Everyone> { Routes.rows() }
+pub fn routes_for_truck(_: Truck) -> sql.Rows<Routes> { Routes.rows().read_only() }
 
 pub type Trucks {}
 Trucks is tables.Shared { name = "truck" }
@@ -63,3 +70,26 @@ pub Trucks is row_ids.Table {
 
 pub fn trucks(_: Engineer) -> sql.Rows<Trucks> { Trucks.rows().read_only() }
 pub fn trucks_for_admin(_: Admin) -> sql.Writable<Trucks, sql.Everyone> { Trucks.rows() }
+
+pub type Surveys {}
+
+Surveys is tables.Shared {
+  name = "survey"
+  fixed = ["route_id", "truck_id", "start_m"]
+}
+
+pub fn own_surveys(truck: Truck) -> sql.Writable<Surveys, sql.Everyone> {
+  Surveys.rows().restrict_to("truck_id = {truck.id}")
+}
+
+pub type Readings {}
+
+Readings is tables.OfParent {
+  Parent = Surveys
+  name = "reading"
+  parent_column = "survey_id"
+}
+
+pub fn own_readings(truck: Truck) -> sql.Writable<Readings, sql.Children> {
+  Readings.under(own_surveys(truck).as_parents()).writable()
+}

@@ -1,6 +1,7 @@
 // The tables, and the rules that the database itself keeps.
 import server/api_keys_sql
 import server/db
+import server/db_rules
 import server/idempotency_sql
 import server/members_sql
 import server/session_sql
@@ -30,5 +31,25 @@ pub Migrations is db.Schema {
       "create_truck",
       "create table truck (id bigserial primary key, name text not null unique)",
     ),
+    db.step(
+      "create_survey",
+      """
+        create table survey (
+          id bigserial primary key,
+          route_id bigint not null references route,
+          truck_id bigint not null references truck,
+          surveyed_on date not null,
+          start_m bigint not null,
+          end_m bigint not null check (end_m >= start_m),
+          status text not null);
+        create index survey_by_route on survey (route_id, surveyed_on, id);
+        create table reading (
+          survey_id bigint not null references survey,
+          at_m bigint not null,
+          roughness numeric(8, 3) not null check (roughness between 0 and 10000),
+          primary key (survey_id, at_m))
+        """,
+    ),
+    db_rules.on_update("reading_is_final", "reading", "false"),
   ]
 }

@@ -15,11 +15,13 @@ import ./accounts
 import ./database
 import ./roads
 import ./trucks
+import ./uploads
 
 fn add_routes(edit router: http.Router<Text>) {
   accounts.add_routes(edit router)
   roads.add_routes(edit router)
   trucks.add_routes(edit router)
+  uploads.add_routes(edit router)
   router.health("/healthz", () => true)
 }
 

@@ -48,3 +48,25 @@ pub fn add_truck(boss: TestClient, name: Str) -> TestClient {
   id = boss.post("/trucks", json.object().put("name", name).finish()).int_at("id")
   with_key(name, try_new_key(boss, id))
 }
+
+pub fn try_begin(
+  truck: TestClient,
+  route_id: Int,
+  start_m: Int = 0,
+  day: Str = "2027-03-01",
+) -> Reply {
+  body = json.object().put("route_id", route_id).put("surveyed_on", day).put("start_m", start_m)
+  truck.post("/uploads", body.finish())
+}
+
+// The readings are a JSON list.
+pub fn try_send(truck: TestClient, id: Int, from_m: Int, readings: Str) -> Reply {
+  truck.post("/uploads/{id}/readings", "\{\"from_m\":{from_m},\"readings\":{readings}}")
+}
+
+// A new server's admin, and a truck. They have route 1, whose minimum length is 20 m.
+pub fn set_up() -> (TestClient, TestClient) {
+  boss = admin()
+  expect try_add_route(boss, "A1", 20).int_at("id") == 1
+  (boss, add_truck(boss, "north"))
+}

@@ -15,3 +15,6 @@ pub type MinLength = Int where it >= 1
 
 // Metres along a route, from its own origin. No road comes near this limit.
 pub type Position = Int where 0 <= it <= 100_000_000
+
+// Where a survey may begin. All of a route's readings are on one grid, so that years line up.
+pub type Station = Position where it % spacing_m == 0, "must be a multiple of 10"
