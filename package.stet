@@ -7,4 +7,6 @@ limits src/main.stet
 
   // One file says which rows a statement can reach. Plain SQL can reach any.
   only src/access may use server/tables
+  only src/sectioning may use src/access.routes_for_job, src/access.surveys_for_job
+  only src/sectioning may use src/access.readings_for_job, src/access.sections_for_job
   nobody may use db.unchecked

@@ -93,3 +93,31 @@ Readings is tables.OfParent {
 pub fn own_readings(truck: Truck) -> sql.Writable<Readings, sql.Children> {
   Readings.under(own_surveys(truck).as_parents()).writable()
 }
+
+pub type Sections {}
+
+Sections is tables.OfParent {
+  Parent = Surveys
+  name = "section"
+  parent_column = "survey_id"
+}
+
+pub fn surveys(_: Engineer) -> sql.Rows<Surveys> { Surveys.rows().read_only() }
+
+pub fn sections(_: Engineer) -> sql.Rows<Sections> {
+  Sections.under(Surveys.rows().as_parents()).readable()
+}
+
+// ## For the sectioning job
+// It has no caller. package.stet lets only sectioning.stet call these.
+
+pub fn routes_for_job() -> sql.Rows<Routes> { Routes.rows().read_only() }
+pub fn surveys_for_job() -> sql.Writable<Surveys, sql.Everyone> { Surveys.rows() }
+
+pub fn readings_for_job() -> sql.Rows<Readings> {
+  Readings.under(Surveys.rows().as_parents()).readable()
+}
+
+pub fn sections_for_job() -> sql.Writable<Sections, sql.Children> {
+  Sections.under(Surveys.rows().as_parents()).writable()
+}

@@ -3,6 +3,7 @@ import server/api_keys_sql
 import server/db
 import server/db_rules
 import server/idempotency_sql
+import server/jobs_sql
 import server/members_sql
 import server/session_sql
 
@@ -51,5 +52,18 @@ pub Migrations is db.Schema {
         """,
     ),
     db_rules.on_update("reading_is_final", "reading", "false"),
+    jobs_sql.create_calls_table,
+    db.step(
+      "create_section",
+      """
+        create table section (
+          survey_id bigint not null references survey,
+          start_m bigint not null,
+          end_m bigint not null check (end_m > start_m),
+          mean numeric(8, 3) not null,
+          std_dev numeric(8, 3) not null,
+          primary key (survey_id, start_m))
+        """,
+    ),
   ]
 }

@@ -13,7 +13,9 @@ import server/session_sql
 import ./access
 import ./accounts
 import ./database
+import ./reports
 import ./roads
+import ./sectioning
 import ./trucks
 import ./uploads
 
@@ -22,6 +24,8 @@ fn add_routes(edit router: http.Router<Text>) {
   roads.add_routes(edit router)
   trucks.add_routes(edit router)
   uploads.add_routes(edit router)
+  reports.add_routes(edit router)
+  router.background(sectioning.run)
   router.health("/healthz", () => true)
 }
 

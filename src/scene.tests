@@ -2,7 +2,7 @@
 // network and clock.
 import json
 import server/db { Schema }
-import server/scenarios { Reply, TestClient, anonymous, as_user }
+import server/scenarios { Reply, TestClient, anonymous, as_user, becomes_true }
 import server/test_db
 import ./database
 import ./main as server
@@ -69,4 +69,37 @@ pub fn set_up() -> (TestClient, TestClient) {
   boss = admin()
   expect try_add_route(boss, "A1", 20).int_at("id") == 1
   (boss, add_truck(boss, "north"))
+}
+
+pub fn try_complete(truck: TestClient, id: Int, end_m: Int) -> Reply {
+  truck.post("/uploads/{id}/complete", json.object().put("end_m", end_m).finish())
+}
+
+// Uploads a whole survey, and returns its id.
+pub fn upload(
+  truck: TestClient,
+  readings: Str,
+  route_id: Int = 1,
+  start_m: Int = 0,
+  day: Str = "2027-03-01",
+) -> Int {
+  id = try_begin(truck, route_id, start_m, day).int_at("id")
+  expect try_complete(truck, id, try_send(truck, id, start_m, readings).int_at("end_m")).status()
+    == 200
+  id
+}
+
+pub fn await_sections(engineer: TestClient, id: Int) -> Reply {
+  expect becomes_true(5m, () => engineer.get("/surveys/{id}").text_at("status") == "sectioned")
+  engineer.get("/surveys/{id}/sections")
+}
+
+// Waits for a survey's sections, and returns them as in "0-20 20-50".
+pub fn spans(engineer: TestClient, id: Int) -> Text {
+  page = await_sections(engineer, id)
+  List
+    .filled_by(page.int_at("items.size"), at => {
+      "{page.int_at("items.{at}.start_m")}-{page.int_at("items.{at}.end_m")}"
+    })
+    .join(" ")
 }

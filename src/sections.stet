@@ -1,9 +1,13 @@
 // Turns a survey's readings into sections, each with its mean and spread.
+import json { Json }
+import sql { Row }
 import ./cuts
 import ./units { Measure, MinLength, Position, Roughness, max_readings, spacing_m }
 
 // A section runs from start_m up to end_m, where the next begins.
 pub data Section { start_m: Int, end_m: Int, mean: Measure, std_dev: Measure }
+pub Section is Json
+pub Section is Row
 
 // It uses no clock, randomness or saved state, so the same readings give the same sections.
 pub fn split(readings: [Roughness], start_m: Position, min_m: MinLength) -> List<Section>

@@ -1,4 +1,4 @@
-// A truck begins a survey, and sends its readings in batches as it drives.
+// A truck begins a survey, and sends its readings in batches as it drives, and then completes it.
 import error
 import json { Json }
 import sql { Row }
@@ -8,6 +8,7 @@ import server/http { Created }
 import server/row
 import server/verbs { Verbs }
 import ./access { Device }
+import ./sectioning
 import ./surveys { Survey }
 import ./units { Roughness, Station, max_readings, spacing_m }
 
@@ -16,6 +17,7 @@ pub fn add_routes(edit router: http.Router<Text>) {
     group.change("POST /uploads", begin)
     group.read("GET /uploads/:id", show)
     group.change("POST /uploads/:id/readings", add_readings)
+    group.change("POST /uploads/:id/complete", complete)
   })
 }
 
@@ -68,6 +70,9 @@ fn add_readings(device: Device, edit tx: Tx, id: Int, batch: Batch) -> Survey {
 
   fresh = batch.readings[repeated..]
   if fresh.is_empty() { return survey }
+  if survey.status != :uploading {
+    fail error.conflict("The survey is complete.", code: "already_complete")
+  }
 
   extended = Survey { ..survey, end_m: survey.end_m + spacing_m * fresh.size }
   if extended.end_m - extended.start_m > spacing_m * max_readings {
@@ -82,4 +87,22 @@ fn add_readings(device: Device, edit tx: Tx, id: Int, batch: Batch) -> Survey {
   _ = tx.insert_all(access.own_readings(truck).under_parent(id), rows)
   tx.save(access.own_surveys(truck), survey, extended)
   extended
+}
+
+data Ending is Json { end_m: Int }
+
+// The truck says where it stopped, so a last batch that was lost can't go unnoticed.
+fn complete(device: Device, edit tx: Tx, id: Int, ending: Ending) -> Survey {
+  truck = access.lock_truck(edit tx, device)
+  survey = error.found(tx.find_for_update<Survey>(access.own_surveys(truck), id))
+  if survey.end_m == survey.start_m {
+    fail error.conflict("The survey has no readings.", code: "no_readings")
+  }
+
+  if ending.end_m != survey.end_m {
+    fail error.conflict("The readings that were accepted end elsewhere.", code: "wrong_end")
+  }
+
+  if survey.status != :uploading { return survey }
+  sectioning.request(edit tx, survey)
 }

@@ -1,0 +1,64 @@
+// The background job that sections a survey.
+import server/db { Tx }
+import server/jobs
+import server/jobs_sql
+import server/row
+import ./access
+import ./sections { Section }
+import ./surveys { Survey }
+import ./units { MinLength, Roughness, spacing_m }
+
+// A job holds a survey's id. Its owner is the route, so one route's backlog holds up no other.
+data Queue {}
+
+Queue is jobs_sql.Queue<Text> {
+  name = "sectioning"
+  Value = Int
+}
+
+// The job is saved with the status, so no survey is left waiting without one.
+pub fn request(edit tx: Tx, survey: Survey) -> Survey {
+  waiting = Survey { ..survey, status: :sectioning }
+  tx.save(access.surveys_for_job(), survey, waiting)
+  Queue {}.add(edit tx, "{survey.route_id}", survey.id)
+  waiting
+}
+
+pub fn run() {
+  // A large survey takes much memory and a connection, so only a few are worked on at once.
+  options = jobs.Options { give_up: :not_ever, max_concurrent: 2 }
+  Queue {}.run(:exact, (_: Text, job: jobs.Job<Int>) => work_out(job.value), save, options)
+}
+
+fn work_out(survey_id: Int) -> List<Section> {
+  (survey, min_m, readings) = db.snapshot(tx => {
+    found = row.required(tx.find<Survey>(access.surveys_for_job(), survey_id))
+    (
+      found,
+      minimum_of(edit tx, found),
+      tx.all<Roughness>("""
+        select roughness from {access.readings_for_job()} where survey_id = {survey_id} order by at_m
+        """),
+    )
+  })
+
+  if survey.start_m + spacing_m * readings.size != survey.end_m {
+    panic("a survey has a reading for every ten metres")
+  }
+
+  sections.split(readings, survey.start_m, min_m)
+}
+
+fn save(_: Text, edit tx: Tx, survey_id: Int, found: List<Section>) {
+  survey = row.required(tx.find_for_update<Survey>(access.surveys_for_job(), survey_id))
+  _ = tx.insert_all(access.sections_for_job().under_parent(survey_id), found)
+  tx.save(access.surveys_for_job(), survey, Survey { ..survey, status: :sectioned })
+}
+
+fn minimum_of(edit tx: Tx, survey: Survey) -> MinLength {
+  row.required(
+    tx.one<MinLength>(
+      "select min_section_m from {access.routes_for_job()} where id = {survey.route_id}"
+    )
+  )
+}

@@ -1,0 +1,71 @@
+import keys { FakeKeys }
+import server/scenarios { wait }
+import ./scene {
+  await_sections, set_up, spans, try_begin, try_complete, try_send, upload, with_server,
+}
+
+with scenarios, Keys, KeyChecks = FakeKeys.with_keys([("DATABASE_URL", "".bytes)])
+
+test "a completed survey gets its sections" {
+  with_server(() => {
+    (boss, truck) = set_up()
+    page = await_sections(boss, upload(truck, "[1, 2, 1, 2, 5, 7, 6]", start_m: 500))
+    expect page.int_at("items.size") == 2
+    expect page.json_at("items.0") == `{"start_m":500,"end_m":540,"mean":1.500,"std_dev":0.500}`
+    expect page.json_at("items.1") == `{"start_m":540,"end_m":570,"mean":6.000,"std_dev":0.816}`
+    expect spans(boss, upload(truck, "[3]")) == "0-10"
+  })
+}
+
+test "a survey is completed only where its readings end, and takes no more afterward" {
+  with_server(() => {
+    (boss, truck) = set_up()
+    id = try_begin(truck, 1).int_at("id")
+    expect try_complete(truck, id, 0).contains("no_readings")
+    expect try_send(truck, id, 0, "[1, 1, 5, 5]").status() == 200
+    for end_m in [30, 50] { expect try_complete(truck, id, end_m).contains("wrong_end") }
+    expect try_complete(scene.add_truck(boss, "south"), id, 40).status() == 404
+    expect boss.get("/surveys/{id}/sections").contains("not_sectioned")
+
+    expect try_complete(truck, id, 40).text_at("status") == "sectioning"
+    expect spans(boss, id) == "0-20 20-40"
+    expect try_complete(truck, id, 40).text_at("status") == "sectioned"
+    expect try_send(truck, id, 20, "[5, 5]").status() == 200
+    expect try_send(truck, id, 20, "[5, 5, 9]").contains("already_complete")
+    expect truck.get("/surveys/{id}/sections").status() == 401
+  })
+}
+
+test "the same readings get the same sections, however they were batched" {
+  with_server(() => {
+    (boss, truck) = set_up()
+    whole = upload(truck, "[1, 1, 1, 9, 1, 1, 1, 4, 4]")
+    in_parts = try_begin(truck, 1).int_at("id")
+    _ = try_send(truck, in_parts, 0, "[1, 1, 1, 9]")
+    _ = try_send(truck, in_parts, 30, "[9, 1, 1, 1, 4, 4]")
+    _ = try_complete(truck, in_parts, 90)
+    expect spans(boss, whole) == "0-30 30-70 70-90"
+    expect await_sections(boss, in_parts).body == await_sections(boss, whole).body
+  })
+}
+
+test "whatever fails, a truck that retries gets each reading counted once, and its sections" {
+  set_time_limit(5m)
+  with_server(() => {
+    (boss, truck) = set_up()
+    id = try_begin(truck, 1).int_at("id")
+    (sent, completed) = simulate(() => {
+      replies = (try_send(truck, id, 0, "[1, 1, 5, 5]"), try_complete(truck, id, 40))
+      wait(1s)  // The job runs in this time.
+      replies
+    })
+
+    // What was acknowledged isn't sent again, so it has to have been saved.
+    if sent.end is not :status(200) {
+      expect try_send(truck, id, 0, "[1, 1, 5, 5]").status() == 200
+    }
+
+    if completed.end is not :status(200) { expect try_complete(truck, id, 40).status() == 200 }
+    expect spans(boss, id) == "0-20 20-40"
+  })
+}
