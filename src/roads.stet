@@ -2,14 +2,23 @@
 import error
 import json { Json }
 import sql { Row }
-import server/db { Tx }
+import server/db { Page, Tx }
 import server/http { Created }
+import server/owned
 import server/row_ids { Id }
 import server/verbs { Verbs }
 import ./access { Engineer, Routes }
+import ./sectioning
+import ./surveys { Survey }
 import ./units { MinLength }
 
-pub fn add_routes(edit router: http.Router<Text>) { router.change("POST /routes", add_route) }
+pub fn add_routes(edit router: http.Router<Text>) {
+  router.change("POST /routes", add_route)
+  router.read("GET /routes", list_routes)
+  router.query("GET /routes/:id", find_route)
+  router.change("PATCH /routes/:id", set_minimum)
+  router.query("GET /routes/:id/surveys", list_surveys)
+}
 
 type RouteName = Text where 1 <= it.char_count() <= 200
 
@@ -23,4 +32,38 @@ fn add_route(engineer: Engineer, edit tx: Tx, new: NewRoute) -> Created<Route> {
     on conflict (name) do nothing returning *
     """)
   Created(added else fail error.conflict("There's a route with that name.", code: "name_taken"))
+}
+
+type Paging = owned.Wanted<100>
+
+fn list_routes(engineer: Engineer, paging: Paging) -> Page<Route> {
+  db.page<Route>(access.routes(engineer), "id", paging.page())
+}
+
+fn find_route(engineer: Engineer, edit tx: Tx, id: Int) -> Route {
+  error.found(tx.find<Route>(access.routes(engineer), id))
+}
+
+data Minimum is Json { min_section_m: MinLength }
+
+// Every completed survey is sectioned again, and shows no sections until then.
+fn set_minimum(engineer: Engineer, edit tx: Tx, id: Int, new: Minimum) -> Route {
+  route = error.found(tx.find_for_update<Route>(access.routes(engineer), id))
+  if new.min_section_m == route.min_section_m { return route }
+
+  changed = Route { ..route, min_section_m: new.min_section_m }
+  tx.save(access.routes(engineer), route, changed)
+  completed = tx.all<Survey>("""
+    select * from {access.surveys(engineer)}
+    where route_id = {id} and status <> 'uploading' order by id
+    """)
+  for survey in completed { _ = sectioning.request(edit tx, survey) }
+
+  changed
+}
+
+fn list_surveys(engineer: Engineer, edit tx: Tx, id: Int, paging: Paging) -> Page<Survey> {
+  _ = find_route(engineer, edit tx, id)
+  of_route = access.surveys(engineer).where("route_id = {id}")
+  tx.page<Survey>(of_route, "surveyed_on desc, id desc", paging.page())
 }

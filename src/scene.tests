@@ -103,3 +103,7 @@ pub fn spans(engineer: TestClient, id: Int) -> Text {
     })
     .join(" ")
 }
+
+pub fn try_set_minimum(engineer: TestClient, min_section_m: Int) -> Reply {
+  engineer.patch("/routes/1", json.object().put("min_section_m", min_section_m).finish())
+}

@@ -30,28 +30,33 @@ pub fn run() {
   Queue {}.run(:exact, (_: Text, job: jobs.Job<Int>) => work_out(job.value), save, options)
 }
 
-fn work_out(survey_id: Int) -> List<Section> {
+data Outcome { min_m: MinLength, sections: List<Section> }
+
+fn work_out(survey_id: Int) -> Outcome {
   (survey, min_m, readings) = db.snapshot(tx => {
     found = row.required(tx.find<Survey>(access.surveys_for_job(), survey_id))
-    (
-      found,
-      minimum_of(edit tx, found),
-      tx.all<Roughness>("""
-        select roughness from {access.readings_for_job()} where survey_id = {survey_id} order by at_m
-        """),
-    )
+    values = tx.all<Roughness>("""
+      select roughness from {access.readings_for_job()} where survey_id = {survey_id} order by at_m
+      """)
+    (found, minimum_of(edit tx, found), values)
   })
 
   if survey.start_m + spacing_m * readings.size != survey.end_m {
     panic("a survey has a reading for every ten metres")
   }
 
-  sections.split(readings, survey.start_m, min_m)
+  Outcome { min_m, sections: sections.split(readings, survey.start_m, min_m) }
 }
 
-fn save(_: Text, edit tx: Tx, survey_id: Int, found: List<Section>) {
+fn save(_: Text, edit tx: Tx, survey_id: Int, outcome: Outcome) {
   survey = row.required(tx.find_for_update<Survey>(access.surveys_for_job(), survey_id))
-  _ = tx.insert_all(access.sections_for_job().under_parent(survey_id), found)
+
+  // Each change of the minimum adds a job. So either another job has saved these same sections, or
+  // they're out of date and a later job will save the right ones.
+  if survey.status == :sectioned or minimum_of(edit tx, survey) != outcome.min_m { return }
+
+  tx.execute("delete from {access.sections_for_job()} where survey_id = {survey_id}")
+  _ = tx.insert_all(access.sections_for_job().under_parent(survey_id), outcome.sections)
   tx.save(access.surveys_for_job(), survey, Survey { ..survey, status: :sectioned })
 }
 

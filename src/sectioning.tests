@@ -1,5 +1,6 @@
 import keys { FakeKeys }
-import server/scenarios { wait }
+import server/scenarios { kill, start, wait }
+import server/test_db
 import ./scene {
   await_sections, set_up, spans, try_begin, try_complete, try_send, upload, with_server,
 }
@@ -67,5 +68,24 @@ test "whatever fails, a truck that retries gets each reading counted once, and i
 
     if completed.end is not :status(200) { expect try_complete(truck, id, 40).status() == 200 }
     expect spans(boss, id) == "0-20 20-40"
+  })
+}
+
+test "sections that were worked out for an earlier minimum aren't saved" {
+  with_server(() => {
+    (boss, truck) = set_up()
+    id = upload(truck, "[1, 1, 5, 5]")
+    expect spans(boss, id) == "0-20 20-40"
+    with db.Pool = db.new_pool(), db.Db = test_db.of_scene() {
+      stale = work_out(id)
+      expect scene.try_set_minimum(boss, 30).status() == 200
+      kill()  // so that the new job doesn't get there first
+      expect test_db.rows("select status from survey") == [[some("sectioning")]]
+      db.transaction(tx => save("1", edit tx, id, stale))
+      expect test_db.rows("select status from survey") == [[some("sectioning")]]
+    }
+
+    start([])
+    expect spans(boss, id) == "0-40"
   })
 }

@@ -1,0 +1,64 @@
+import keys { FakeKeys }
+import tasks
+import server/scenarios
+import ./scene {
+  set_up, spans, try_begin, try_complete, try_send, try_set_minimum, upload, with_server,
+}
+
+with scenarios, Keys, KeyChecks = FakeKeys.with_keys([("DATABASE_URL", "".bytes)])
+
+test "a route lists its own surveys, the latest first" {
+  with_server(() => {
+    (boss, truck) = set_up()
+    other = scene.try_add_route(boss, "A2", 50).int_at("id")
+    for day in ["2025-06-01", "2026-06-01", "2024-06-01"] { _ = try_begin(truck, 1, day: day) }
+    _ = try_begin(truck, other)
+
+    listed = boss.get("/routes/1/surveys")
+    expect List.filled_by(listed.int_at("items.size"), at => listed.int_at("items.{at}.id"))
+      == [2, 1, 3]
+    expect boss.get("/routes").int_at("items.size") == 2
+    expect boss.get("/routes/{other}").int_at("min_section_m") == 50
+    expect boss.get("/routes/9/surveys").status() == 404
+  })
+}
+
+test "a new minimum sections the route's completed surveys again, and the old sections are hidden" {
+  with_server(() => {
+    (boss, truck) = set_up()
+    other = upload(truck, "[1, 1, 5, 5]", scene.try_add_route(boss, "A2", 20).int_at("id"))
+    (id, unfinished) = (upload(truck, "[1, 1, 5, 5, 5, 1, 1, 1]"), try_begin(truck, 1).int_at("id"))
+    expect spans(boss, id) == "0-20 20-50 50-80"
+    expect try_set_minimum(boss, 0).status() == 400
+
+    expect try_set_minimum(boss, 25).int_at("min_section_m") == 25
+    expect boss.get("/surveys/{id}/sections").contains("not_sectioned")
+    expect spans(boss, id) == "0-50 50-80"
+    expect spans(boss, other) == "0-20 20-40"
+    expect boss.get("/surveys/{unfinished}").text_at("status") == "uploading"
+
+    expect try_set_minimum(boss, 20).status() == 200
+    expect spans(boss, id) == "0-20 20-50 50-80"
+  })
+}
+
+test "when two engineers set the minimum as a survey completes, its sections follow the last" {
+  set_time_limit(5m)
+  with_server(() => {
+    (boss, truck) = set_up()
+    id = try_begin(truck, 1).int_at("id")
+    _ = try_send(truck, id, 0, "[1, 1, 5, 5, 5, 1, 1, 1]")
+    _ = simulate(only: [:lost_reply], () => tasks.map_index(3, at => match at {
+      0 => try_complete(truck, id, 80)
+      1 => try_set_minimum(boss, 30)
+      else => try_set_minimum(boss, 40)
+    }))
+
+    expect try_complete(truck, id, 80).status() == 200
+    expect spans(boss, id) == match boss.get("/routes/1").int_at("min_section_m") {
+      30 => "0-50 50-80"
+      40 => "0-80"
+      else => panic("neither minimum was saved")
+    }
+  })
+}
