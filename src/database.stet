@@ -65,5 +65,37 @@ pub Migrations is db.Schema {
           primary key (survey_id, start_m))
         """,
     ),
+
+    // The proofs end at what `sections.split` returns. These check what's saved.
+    db_rules.on_update(
+      "sections_cover_survey",
+      "survey",
+      """
+        new.status <> 'sectioned' or (
+          new.end_m = (select max(end_m) from section where survey_id = new.id)
+          and not exists (
+            select 1 from (
+              select start_m, lag(end_m, 1, new.start_m) over (order by start_m) as reached_m
+              from section where survey_id = new.id) as joint
+            where joint.start_m <> joint.reached_m))
+        """,
+    ),
+    db_rules.on_update(
+      "sections_are_long_enough",
+      "survey",
+      """
+        new.status <> 'sectioned'
+          or (select min(end_m - start_m) from section where survey_id = new.id)
+            >= least(new.end_m - new.start_m, (select min_section_m from route where id = new.route_id))
+        """,
+    ),
+    db_rules.on_update(
+      "new_minimum_hides_sections",
+      "route",
+      """
+        new.min_section_m = old.min_section_m
+          or not exists (select 1 from survey where route_id = new.id and status = 'sectioned')
+        """,
+    ),
   ]
 }

@@ -48,7 +48,7 @@ test "when two engineers set the minimum as a survey completes, its sections fol
     (boss, truck) = set_up()
     id = try_begin(truck, 1).int_at("id")
     _ = try_send(truck, id, 0, "[1, 1, 5, 5, 5, 1, 1, 1]")
-    _ = simulate(only: [:lost_reply], () => tasks.map_index(3, at => match at {
+    replies = simulate(only: [:lost_reply], () => tasks.map_index(3, at => match at {
       0 => try_complete(truck, id, 80)
       1 => try_set_minimum(boss, 30)
       else => try_set_minimum(boss, 40)
@@ -58,7 +58,8 @@ test "when two engineers set the minimum as a survey completes, its sections fol
     expect spans(boss, id) == match boss.get("/routes/1").int_at("min_section_m") {
       30 => "0-50 50-80"
       40 => "0-80"
-      else => panic("neither minimum was saved")
+      20 if replies[1..].all(reply => reply.end is not :status(200)) => "0-20 20-50 50-80"
+      else => panic("a minimum that was acknowledged was lost")
     }
   })
 }

@@ -1,3 +1,4 @@
+import error
 import keys { FakeKeys }
 import server/scenarios { kill, start, wait }
 import server/test_db
@@ -87,5 +88,38 @@ test "sections that were worked out for an earlier minimum aren't saved" {
 
     start([])
     expect spans(boss, id) == "0-40"
+  })
+}
+
+// Saves sections with these bounds as the job would, and returns whether the database took them.
+fn is_saved(survey_id: Int, bounds: [(Int, Int)]) -> Bool {
+  made = bounds.map(((start_m, end_m)) => Section { start_m, end_m, mean: 1, std_dev: 0 })
+  db.transaction(tx => save("1", edit tx, survey_id, Outcome {
+    min_m: 20,
+    sections: made,
+  })) catch _ {
+    return false
+  }
+
+  true
+}
+
+test "the database refuses sections with a gap, an overlap or a short one" {
+  with_server(() => {
+    (_, truck) = set_up()
+    id = upload(truck, "[1, 1, 5, 5, 5, 5]")
+    kill()  // so that the job doesn't get there first
+    with db.Pool = db.new_pool(), db.Db = test_db.of_scene() {
+      expect not is_saved(id, [])
+      expect not is_saved(id, [(10, 60)])
+      expect not is_saved(id, [(0, 50)])
+      expect not is_saved(id, [(0, 20), (30, 60)])
+      expect not is_saved(id, [(0, 30), (20, 60)])
+      expect not is_saved(id, [(0, 50), (50, 60)])
+      expect is_saved(id, [(0, 20), (20, 60)])
+
+      expect db.execute("update route set min_section_m = 30") fails error.Error { status: 500, .. }
+      expect db.execute("update reading set roughness = 2") fails error.Error { status: 500, .. }
+    }
   })
 }
