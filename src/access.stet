@@ -104,6 +104,10 @@ Sections is tables.OfParent {
 
 pub fn surveys(_: Engineer) -> sql.Rows<Surveys> { Surveys.rows().read_only() }
 
+pub fn readings(_: Engineer) -> sql.Rows<Readings> {
+  Readings.under(Surveys.rows().as_parents()).readable()
+}
+
 pub fn sections(_: Engineer) -> sql.Rows<Sections> {
   Sections.under(Surveys.rows().as_parents()).readable()
 }

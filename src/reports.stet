@@ -1,4 +1,5 @@
-// What engineers read: a survey, and its sections as JSON or as a sheet.
+// What engineers read: a survey, its sections as JSON or as a sheet, and how it differs from
+// another.
 import csv
 import error
 import server/db { Page, Tx }
@@ -8,13 +9,16 @@ import server/row
 import server/sheets
 import server/verbs { Verbs }
 import ./access { Engineer }
+import ./comparison { Change, SharedRoad }
 import ./sections { Section }
 import ./surveys { Survey }
+import ./units { Roughness }
 
 pub fn add_routes(edit router: http.Router<Text>) {
   router.query("GET /surveys/:id", find_survey)
   router.query("GET /surveys/:id/sections", list_sections)
   router.query("GET /surveys/:id/sections.csv", download_sections)
+  router.query("GET /surveys/:id/comparison/:baseline_id", compare)
 }
 
 type Paging = owned.Wanted<1_000>
@@ -62,4 +66,51 @@ fn download_sections(engineer: Engineer, edit tx: Tx, id: Int) -> http.Response 
   }
 
   sheets.download("survey-{id}-sections.csv", sheet)
+}
+
+// Goes by the first survey's sections, and leaves out road that only one of the two covers.
+fn compare(
+  engineer: Engineer,
+  edit tx: Tx,
+  id: Int,
+  baseline_id: Int,
+  paging: Paging,
+) -> Page<Change> {
+  survey = find_sectioned(engineer, edit tx, id)
+  baseline = find_survey(engineer, edit tx, baseline_id)
+  if baseline.route_id != survey.route_id {
+    fail error.conflict("The surveys are of different routes.", code: "different_routes")
+  }
+
+  if baseline.status == :uploading {
+    fail error.conflict("The baseline is still being uploaded.", code: "not_complete")
+  }
+
+  overlapping = access.sections(engineer)
+    .where("survey_id = {id} and end_m > {baseline.start_m} and start_m < {baseline.end_m}")
+  page = tx.page<Section>(overlapping, "start_m", paging.page())
+  if page.items.is_empty() { return Page { items: [], next: none } }
+
+  start_m = max(page.items[0].start_m, baseline.start_m)
+  end_m = min(page.items[page.items.size - 1].end_m, baseline.end_m)
+  road = SharedRoad {
+    start_m,
+    readings: readings_between(engineer, edit tx, id, start_m, end_m),
+    baseline: readings_between(engineer, edit tx, baseline_id, start_m, end_m),
+  }
+
+  Page { items: page.items.map(section => road.compare(section)), next: page.next }
+}
+
+fn readings_between(
+  engineer: Engineer,
+  edit tx: Tx,
+  id: Int,
+  start_m: Int,
+  end_m: Int,
+) -> List<Roughness> {
+  tx.all<Roughness>("""
+    select roughness from {access.readings(engineer)}
+    where survey_id = {id} and at_m >= {start_m} and at_m < {end_m} order by at_m
+    """)
 }
