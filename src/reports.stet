@@ -17,7 +17,7 @@ import ./units { Roughness }
 pub fn add_routes(edit router: http.Router<Text>) {
   router.query("GET /surveys/:id", find_survey)
   router.query("GET /surveys/:id/sections", list_sections)
-  router.query("GET /surveys/:id/sections.csv", download_sections)
+  router.read("GET /surveys/:id/sections.csv", download_sections)
   router.query("GET /surveys/:id/comparison/:baseline_id", compare)
 }
 
@@ -41,21 +41,28 @@ fn list_sections(engineer: Engineer, edit tx: Tx, id: Int, paging: Paging) -> Pa
   tx.page<Section>(access.sections(engineer).where("survey_id = {id}"), "start_m", paging.page())
 }
 
-// Each row names its route and date, so that several sheets can be pasted into one plan.
-fn download_sections(engineer: Engineer, edit tx: Tx, id: Int) -> http.Response {
-  survey = find_sectioned(engineer, edit tx, id)
-  route_name = row.required(
-    tx.one<Text>("select name from {access.routes(engineer)} where id = {survey.route_id}")
-  )
-  all_sections = tx.all<Section>(
-    "select * from {access.sections(engineer)} where survey_id = {id} order by start_m"
-  )
+// A long sheet takes a while to write, so that's done off the core, with no connection held.
+fn download_sections(engineer: Engineer, request: http.Request, id: Int) -> http.Response {
+  (survey, route_name, all_sections) = db.snapshot(tx => {
+    found = find_sectioned(engineer, edit tx, id)
+    name = tx.one<Text>("select name from {access.routes(engineer)} where id = {found.route_id}")
+    rows = tx.all<Section>(
+      "select * from {access.sections(engineer)} where survey_id = {id} order by start_m"
+    )
+    (found, row.required(name), rows)
+  })
 
-  var sheet = csv.Writer.for_people(',', [:words])
-  sheet.write_row(["route", "surveyed_on", "start_m", "end_m", "length_m", "mean", "std_dev"])
+  sheet = request.compute(() => sheet_of(survey, all_sections))
+  sheets.download("{route_name} {survey.surveyed_on} sections.csv", sheet)
+}
+
+// Each row has its route and date, so that several sheets can be pasted into one plan.
+fn sheet_of(survey: Survey, all_sections: [Section]) -> csv.Writer {
+  var sheet = csv.Writer.for_people(',')
+  sheet.write_row(["route_id", "surveyed_on", "start_m", "end_m", "length_m", "mean", "std_dev"])
   for section in all_sections {
     sheet.write_row([
-      route_name,
+      "{survey.route_id}",
       "{survey.surveyed_on}",
       "{section.start_m}",
       "{section.end_m}",
@@ -65,7 +72,7 @@ fn download_sections(engineer: Engineer, edit tx: Tx, id: Int) -> http.Response 
     ])
   }
 
-  sheets.download("survey-{id}-sections.csv", sheet)
+  sheet
 }
 
 // Goes by the first survey's sections, and leaves out road that only one of the two covers.

@@ -13,11 +13,11 @@ test "the sheet has a row for each section" {
     id = upload(truck, "[1, 2, 1, 2, 5, 7, 6]", start_m: 500)
     _ = await_sections(boss, id)
     sheet = boss.get("/surveys/{id}/sections.csv")
-    expect sheet.header("content-disposition").contains("survey-1-sections.csv")
+    expect sheet.header("content-disposition").contains("A1 2027-03-01 sections.csv")
     expect lines_of(sheet) == [
-      "route|surveyed_on|start_m|end_m|length_m|mean|std_dev",
-      "A1|2027-03-01|500|540|40|1.500|0.500",
-      "A1|2027-03-01|540|570|30|6.000|0.816",
+      "route_id|surveyed_on|start_m|end_m|length_m|mean|std_dev",
+      "1|2027-03-01|500|540|40|1.500|0.500",
+      "1|2027-03-01|540|570|30|6.000|0.816",
     ]
 
     expect truck.get("/surveys/{id}/sections.csv").status() == 401
@@ -26,12 +26,14 @@ test "the sheet has a row for each section" {
   })
 }
 
-test "a route's name can't run as a formula" {
+test "a route's name can't run as a formula, or choose the sheet's folder" {
   with_server(() => {
     (boss, truck) = set_up()
-    id = upload(truck, "[1]", scene.try_add_route(boss, `=SUM(1,"2")`, 20).int_at("id"))
+    id = upload(truck, "[1]", scene.try_add_route(boss, `=SUM(1,"2")/../x`, 20).int_at("id"))
     _ = await_sections(boss, id)
-    expect lines_of(boss.get("/surveys/{id}/sections.csv"))[1].starts_with(`'=SUM(1,"2")|`)
+    sheet = boss.get("/surveys/{id}/sections.csv")
+    expect lines_of(sheet)[1] == "2|2027-03-01|0|10|10|1.000|0.000"
+    expect not sheet.header("content-disposition").contains("/")
   })
 }
 

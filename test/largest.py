@@ -1,0 +1,113 @@
+#!/usr/bin/env python3
+"""Runs the largest survey through the built program, and checks what comes back."""
+import csv
+import io
+import json
+import os
+import random
+import subprocess
+import time
+import urllib.error
+import urllib.request
+
+READINGS, BATCH = 200_000, 10_000
+PASSWORD = "the admin's password for tests"
+
+
+def call(method, path, token=None, body=None):
+    """Returns the reply's status and text."""
+    headers = {"content-type": "application/json"}
+    if token:
+        headers["authorization"] = f"Bearer {token}"
+    data = None if body is None else json.dumps(body).encode()
+    request = urllib.request.Request(os.environ["URL"] + path, data, headers, method=method)
+    try:
+        with urllib.request.urlopen(request, timeout=60) as reply:
+            return reply.status, reply.read().decode("utf-8-sig")
+    except urllib.error.HTTPError as refusal:
+        return refusal.code, refusal.read().decode()
+
+
+def ok(method, path, token=None, body=None):
+    status, text = call(method, path, token, body)
+    assert status in (200, 201), (method, path, status, text)
+    return json.loads(text)
+
+
+def wait_for(what, is_done):
+    began = time.monotonic()
+    while not is_done():
+        assert time.monotonic() - began < 120, f"gave up waiting for {what}"
+        time.sleep(0.1)
+    print(f"{what}: {time.monotonic() - began:.1f} s")
+
+
+def is_up():
+    try:
+        return call("GET", "/healthz")[0] == 200
+    except OSError:
+        return False
+
+
+def upload(truck, route, thousandths):
+    survey = ok("POST", "/uploads", truck, {"route_id": route, "surveyed_on": "2026-06-01"})["id"]
+    path = f"/uploads/{survey}/readings"
+    assert call("POST", path, truck, {"from_m": 0, "readings": [1] * (BATCH + 1)})[0] == 400
+    for at in range(0, READINGS, BATCH):
+        batch = [value / 1000 for value in thousandths[at : at + BATCH]]
+        ok("POST", path, truck, {"from_m": 10 * at, "readings": batch})
+    status, text = call("POST", path, truck, {"from_m": 10 * READINGS, "readings": [1]})
+    assert status == 409 and "survey_too_long" in text, text
+    ok("POST", f"/uploads/{survey}/complete", truck, {"end_m": 10 * READINGS})
+    return survey
+
+
+def checked_sheet(admin, survey, thousandths, min_m):
+    """Checks a survey's sheet against its readings, and returns where its sections end."""
+    wait_for("sectioning", lambda: ok("GET", f"/surveys/{survey}", admin)["status"] == "sectioned")
+    status, text = call("GET", f"/surveys/{survey}/sections.csv", admin)
+    assert status == 200, (status, text)
+    ends = [0]
+    for row in csv.DictReader(io.StringIO(text)):
+        start, end = int(row["start_m"]), int(row["end_m"])
+        assert start == ends[-1] and end - start >= min_m, row
+        part = thousandths[start // 10 : end // 10]
+        mean = (2 * sum(part) + len(part)) // (2 * len(part))
+        assert int(row["mean"].replace(".", "")) == mean, row
+        ends.append(end)
+    assert ends[-1] == 10 * READINGS
+    return ends[1:]
+
+
+def check():
+    wait_for("startup", is_up)
+    admin = ok("POST", "/login", body={"name": "admin", "password": PASSWORD})["token"]
+    truck_id = ok("POST", "/trucks", admin, {"name": "north"})["id"]
+    truck = ok("POST", f"/trucks/{truck_id}/key", admin, {"password": PASSWORD})["key"]
+
+    # The longest name and a section for each reading make the largest sheet.
+    route = ok("POST", "/routes", admin, {"name": "\U0001f6e3" * 200, "min_section_m": 10})["id"]
+    zigzag = [9_999_999 if at % 2 else 1 for at in range(READINGS)]
+    first = upload(truck, route, zigzag)
+    assert len(checked_sheet(admin, first, zigzag, 10)) == READINGS
+    assert len(ok("GET", f"/surveys/{first}/sections", admin)["items"]) == 1000
+
+    # A noisy road that changes every 5 km is cut just there.
+    ok("PATCH", f"/routes/{route}", admin, {"min_section_m": 500})
+    noise = random.Random(1)
+    stepped = [(4000 if at // 500 % 2 else 1500) + noise.randint(-900, 900) for at in range(READINGS)]
+    second = upload(truck, route, stepped)
+    assert checked_sheet(admin, second, stepped, 500) == list(range(5000, 2_000_001, 5000))
+    checked_sheet(admin, first, zigzag, 500)
+
+    # This one page reads all of both surveys.
+    changes = ok("GET", f"/surveys/{second}/comparison/{first}", admin)["items"]
+    assert len(changes) == 400 and all(change["baseline_mean"] == 5000 for change in changes)
+
+
+settings = {**os.environ, "ADMIN_NAME": "admin", "ADMIN_PASSWORD": PASSWORD}
+with subprocess.Popen([os.environ["PROGRAM"]], env=settings) as server:
+    try:
+        check()
+    finally:
+        server.terminate()
