@@ -8,12 +8,7 @@ pub fn boundaries(readings: [Roughness], shortest: Int) -> List<Int> uses nothin
   claim result.size >= 2 and result[0] == 0 and result[result.size - 1] == readings.size
   claim every place in result { 0 <= place <= readings.size }
   claim every at in 1..result.size { result[at] - result[at - 1] >= min(shortest, readings.size) }
-
-  // **Only at turns.** The road is cut only where the running sum changes direction.
   claim every at in 1..result.size - 1 { is_turn(readings, result[at]) }
-
-  // **At every turn that fits.** A turn is passed over only if cutting there too would leave a
-  // section that's too short.
   claim every place in 0..readings.size {
     if is_turn(readings, place) {
       any cut in result { is_near(cut, place, shortest) }

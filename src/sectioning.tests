@@ -1,5 +1,6 @@
 import error
 import keys { FakeKeys }
+import tasks
 import server/scenarios { kill, start, wait }
 import server/test_db
 import ./scene {
@@ -121,5 +122,15 @@ test "the database refuses sections with a gap, an overlap or a short one" {
       expect db.execute("update route set min_section_m = 30") fails error.Error { status: 500, .. }
       expect db.execute("update reading set roughness = 2") fails error.Error { status: 500, .. }
     }
+  })
+}
+
+test "trucks that upload one route at once each get their own sections" {
+  with_server(() => {
+    (boss, north) = set_up()
+    trucks = [north, scene.add_truck(boss, "south"), scene.add_truck(boss, "east")]
+    roads = ["[1, 1, 5, 5, 5]", "[1, 1, 1, 5, 5]", "[2, 2, 2]"]
+    ids = tasks.map_index(3, at => upload(trucks[at], roads[at]))
+    expect ids.map(id => spans(boss, id)) == ["0-20 20-50", "0-30 30-50", "0-30"]
   })
 }

@@ -1,7 +1,8 @@
 // Turns a survey's readings into sections, each with its mean and spread.
 import json { Json }
 import sql { Row }
-import ./cuts
+import ./cumulative { is_turn }
+import ./cuts { is_near }
 import ./units { Measure, MinLength, Position, Roughness, max_readings, spacing_m }
 
 // A section runs from start_m up to end_m, where the next begins.
@@ -26,6 +27,18 @@ pub fn split(readings: [Roughness], start_m: Position, min_m: MinLength) -> List
   }
 
   claim if 10 * readings.size < min_m { result.size == 1 }
+
+  // **Only at turns.** The road is cut only where the running sum changes direction.
+  claim every at in 1..result.size { is_turn(readings, (result[at].start_m - start_m) / 10) }
+
+  // **At every turn that fits.** A turn is passed over only if cutting there too would leave a
+  // section that's too short.
+  claim every place in 0..readings.size {
+    if is_turn(readings, place) {
+      is_near(10 * readings.size, 10 * place, min_m)
+        or any at in 0..result.size { is_near(result[at].start_m - start_m, 10 * place, min_m) }
+    }
+  }
 
   places = cuts.boundaries(readings, min_m.ceil_div(spacing_m))
   List.filled_by(places.size - 1, at => {
