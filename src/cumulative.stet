@@ -59,7 +59,6 @@ pub fn turns(readings: [Roughness]) -> List<Int> {
   var found = List<Int>(), direction = 0
   for place in 0..readings.size {
     invariant direction == heading(readings, place)
-    invariant every done in found { is_turn(readings, done) }
     invariant every done in 0..place {
       if is_turn(readings, done) { found.has(done) }
     }

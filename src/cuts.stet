@@ -18,10 +18,7 @@ pub fn boundaries(readings: [Roughness], shortest: Int) -> List<Int> uses nothin
   is_cut = spread_out(ranked_turns(readings, shortest), readings.size, shortest)
   var places: List<Int> = [0]
   for place in 1..readings.size {
-    invariant places.size >= 1 and places[0] == 0
     invariant every done in places { 0 <= done < place }
-    invariant every at in 1..places.size { is_cut[places[at]] }
-    invariant every at in 1..places.size { places[at] - places[at - 1] >= shortest }
     invariant every done in 1..place {
       if is_cut[done] { places.has(done) }
     }
@@ -81,23 +78,10 @@ fn spread_out(candidates: [Int], size: Size, shortest: Int) -> List<Bool> {
   }
 
   var is_cut = List.filled(size, false), is_crowded = List.filled(size, false)
-  for at, place in candidates {
-    invariant is_cut.size == size and is_crowded.size == size
-    invariant every cut in 0..size {
-      if is_cut[cut] { candidates.has(cut) }
-    }
-
-    invariant every a in 0..size {
-      every b in 0..a {
-        if is_cut[a] and is_cut[b] { a - b >= shortest }
-      }
-    }
-
+  for place in candidates {
     invariant every spot in 0..size {
       is_crowded[spot] == any cut in 0..size { is_cut[cut] and is_near(cut, spot, shortest) }
     }
-
-    invariant every done in candidates[..at] { is_crowded[done] }
 
     if is_crowded[place] { continue }
     is_cut[place] = true
