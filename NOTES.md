@@ -21,3 +21,24 @@
 6. Only the truck that began a survey can add to it, and only while its key is good.
 7. A reading that was accepted is never lost, changed or counted twice, and every completed survey
    gets its sections.
+
+## Other rules
+- A reading stands for the ten metres that follow its position. A survey may cover any part of a
+  route, and begins at a multiple of 10 m, up to 100,000 km. That's 0 if the truck doesn't say.
+- A survey has at most 200,000 readings (2,000 km). A name of a route or a truck is unique, and has
+  at most 200 characters.
+- A reading is from 0 to 10,000, with at most three decimal places. One with more is refused, and not
+  rounded. The service doesn't know the unit, so all trucks have to use the same one.
+- The route's mean is that of the one survey's readings.
+- Readings that equal the mean don't change the sum's direction, so they stay with the section before.
+- The minimum length belongs to the route, and is any whole number of metres from 1. After it
+  changes, a survey's sections get 409 until they've been worked out again.
+- The spread is the population's standard deviation. It and the mean are rounded to three places,
+  with a half rounded up. A comparison's change is the difference of the two rounded means.
+- A batch can't leave a gap. It may repeat road that was sent before only with the same readings.
+- A survey can't be completed with no readings, or at another end than its readings'. Afterward it
+  takes no new ones. Surveys aren't edited or deleted, so to correct one, upload another.
+- Any truck may survey any route, and a survey's date is whatever its truck says.
+- A truck has one key at a time. With a new key it can go on with the surveys that it began.
+- A comparison takes any two completed surveys of one route, and leaves out road that only one covers.
+  So its first and last rows may be just part of a section.
