@@ -12,7 +12,8 @@
   sends a key of its own, and that each survey records its truck. The body isn't signed.
 
 ## Rules that must always hold
-1. A survey's sections cover the surveyed route exactly, end to end, with no gaps or overlaps.
+1. A survey's sections cover the surveyed route exactly, end to end, with no gaps or overlaps. That
+   holds too when they're read a page at a time.
 2. No section that I'm shown is shorter than the route's minimum length, unless the whole survey is.
 3. The road is cut only where the running sum changes direction, and is cut at every such place
    unless that would make a section too short.
@@ -33,6 +34,8 @@
 - Readings that equal the mean don't change the sum's direction, so they stay with the section before.
 - The minimum length belongs to the route, and is any whole number of metres from 1. After it
   changes, a survey's sections get 409 until they've been worked out again.
+- A page of sections, or of a comparison, gets 409 `sections_changed` if the minimum isn't the one
+  that the page before it was read under. The reader then begins again from the first page.
 - The spread is the population's standard deviation. It and the mean are rounded to three places,
   with a half rounded up. A comparison's change is the difference of the two rounded means.
 - A batch can't leave a gap. It may repeat road that was sent before only with the same readings.

@@ -2,6 +2,7 @@
 // another.
 import csv
 import error
+import sql
 import server/db { Page, Tx }
 import server/http
 import server/owned
@@ -10,9 +11,10 @@ import server/sheets
 import server/verbs { Verbs }
 import ./access { Engineer }
 import ./comparison { Change, SharedRoad }
+import ./cursors
 import ./sections { Section }
 import ./surveys { Survey }
-import ./units { Roughness }
+import ./units { MinLength, Roughness }
 
 pub fn add_routes(edit router: http.Router<Text>) {
   router.query("GET /surveys/:id", find_survey)
@@ -37,8 +39,28 @@ fn find_sectioned(engineer: Engineer, edit tx: Tx, id: Int) -> Survey {
 }
 
 fn list_sections(engineer: Engineer, edit tx: Tx, id: Int, paging: Paging) -> Page<Section> {
-  _ = find_sectioned(engineer, edit tx, id)
-  tx.page<Section>(access.sections(engineer).where("survey_id = {id}"), "start_m", paging.page())
+  survey = find_sectioned(engineer, edit tx, id)
+  page_of_sections(engineer, edit tx, survey, access.sections(engineer), paging)
+}
+
+// Returns a page of those of the rows that are the survey's.
+fn page_of_sections(
+  engineer: Engineer,
+  edit tx: Tx,
+  survey: Survey,
+  rows: sql.Rows<access.Sections>,
+  paging: Paging,
+) -> Page<Section> {
+  min_m = row.required(
+    tx.one<MinLength>(
+      "select min_section_m from {access.routes(engineer)} where id = {survey.route_id}"
+    )
+  )
+  var wanted = paging.page()
+  if wanted.after is some(after) { wanted.after = cursors.resume(after, min_m) }
+
+  page = tx.page<Section>(rows.where("survey_id = {survey.id}"), "start_m", wanted)
+  Page { items: page.items, next: page.next.map(place => cursors.issue(min_m, place)) }
 }
 
 // A long sheet takes a while to write, so that's done off the core, with no connection held.
@@ -93,9 +115,9 @@ fn compare(
     fail error.conflict("The baseline is still being uploaded.", code: "not_complete")
   }
 
-  overlapping = access.sections(engineer)
-    .where("survey_id = {id} and end_m > {baseline.start_m} and start_m < {baseline.end_m}")
-  page = tx.page<Section>(overlapping, "start_m", paging.page())
+  overlapping =
+    access.sections(engineer).where("end_m > {baseline.start_m} and start_m < {baseline.end_m}")
+  page = page_of_sections(engineer, edit tx, survey, overlapping, paging)
   if page.items.is_empty() { return Page { items: [], next: none } }
 
   start_m = max(page.items[0].start_m, baseline.start_m)

@@ -1,6 +1,6 @@
 import keys { FakeKeys }
 import server/scenarios { Reply }
-import ./scene { await_sections, set_up, try_begin, upload, with_server }
+import ./scene { await_sections, set_up, try_begin, try_set_minimum, upload, with_server }
 
 with scenarios, Keys, KeyChecks = FakeKeys.with_keys([("DATABASE_URL", "".bytes)])
 
@@ -46,6 +46,47 @@ test "sections come in pages, in road order" {
     expect first.int_at("items.size") == 2 and first.int_at("items.1.end_m") == 120
     rest = boss.get("/surveys/{id}/sections?after={first.text_at("next")}")
     expect rest.int_at("items.size") == 1 and rest.int_at("items.0.start_m") == 120
+  })
+}
+
+test "a page doesn't follow one that was read under another minimum" {
+  with_server(() => {
+    (boss, truck) = set_up()
+    id = upload(truck, "[1, 1, 5, 5, 5, 1, 1, 1]")
+
+    // Going on would leave out 20 to 50 when the minimum rises, and show it twice when it falls.
+    for (from_m, to_m) in [(20, 30), (30, 20)] {
+      for path in ["/surveys/{id}/sections", "/surveys/{id}/comparison/{id}"] {
+        expect try_set_minimum(boss, from_m).status() == 200
+        _ = await_sections(boss, id)
+        second_page = "{path}?after={boss.get("{path}?limit=1").text_at("next")}"
+        before = boss.get(second_page)
+        expect before.status() == 200
+
+        expect try_set_minimum(boss, to_m).status() == 200
+        _ = await_sections(boss, id)
+        refused = boss.get(second_page)
+        expect refused.status() == 409 and refused.text_at("code") == "sections_changed"
+
+        // The first minimum gives the first sections again, so its pages fit together again.
+        expect try_set_minimum(boss, from_m).status() == 200
+        _ = await_sections(boss, id)
+        expect boss.get(second_page).body == before.body
+      }
+    }
+  })
+}
+
+test "a page can't be asked for with part of a cursor" {
+  with_server(() => {
+    (boss, truck) = set_up()
+    id = upload(truck, "[1, 1, 5, 5]")
+    _ = await_sections(boss, id)
+    path = "/surveys/{id}/sections"
+    next = boss.get("{path}?limit=1").text_at("next")
+    for after in ["20", "20.", "20.x", next.trim_prefix("20"), next.trim_prefix("20.")] {
+      expect boss.get("{path}?after={after}").status() == 400
+    }
   })
 }
 
