@@ -43,5 +43,7 @@
   takes no new ones. Surveys aren't edited or deleted, so to correct one, upload another.
 - Any truck may survey any route, and a survey's date is whatever its truck says.
 - A truck has one key at a time. With a new key it can go on with the surveys that it began.
+- The `Idempotency-Key` that begins a survey belongs to the truck, whichever key it then has, and is
+  remembered for a day. Another request under it in that time gets 409.
 - A comparison takes any two completed surveys of one route, and leaves out road that only one covers.
   So its first and last rows may be just part of a section.

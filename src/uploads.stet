@@ -4,17 +4,18 @@ import json { Json }
 import sql { Row }
 import time { Date }
 import server/db { Tx }
-import server/http { Created }
+import server/http
+import server/repeats
 import server/row
 import server/verbs { Verbs }
-import ./access { Device }
+import ./access { Device, Truck }
 import ./sectioning
 import ./surveys { Survey }
 import ./units { Roughness, Station, max_readings, spacing_m }
 
 pub fn add_routes(edit router: http.Router<Text>) {
   router.with(http.Options { ..access.for_trucks, max_body: 512 << 10 }, group => {
-    group.change("POST /uploads", begin)
+    group.change("POST /uploads", begin, key: :ignored)
     group.read("GET /uploads/:id", show)
     group.change("POST /uploads/:id/readings", add_readings)
     group.change("POST /uploads/:id/complete", complete)
@@ -23,16 +24,37 @@ pub fn add_routes(edit router: http.Router<Text>) {
 
 data NewSurvey is Json { route_id: Int, surveyed_on: Date, start_m: Station = 0 }
 
-fn begin(device: Device, edit tx: Tx, new: NewSurvey) -> Created<Survey> {
+// The router's own idempotency keys belong to a credential. These belong to the truck, so a retry
+// is still known after the truck is given a new key.
+fn begin(device: Device, edit tx: Tx, request: http.Request, new: NewSurvey) -> http.Response {
   truck = access.lock_truck(edit tx, device)
+  key = if request.header("idempotency-key") is some(sent) and not sent.is_empty() {
+    some(repeats.key(request, whose: "truck {truck.id}", text: sent, compared: new, lifetime: 24h))
+  } else {
+    none
+  }
+
+  match tx.once(key, same => json.encode(add_survey(edit same, truck, new))) {
+    :first(body) => http.json(201, body)
+    :repeat(body) => http.json(201, body).header("x-already-done", "1")
+    :different => http.json(409, key_reused).header("x-key-conflict", "key_reused")
+    :running => fail repeats.still_running()
+  }
+}
+
+// This and the headers above are what the router sends on the other routes.
+const key_reused: Str =
+  `{"error":"this key was already used for a different request","code":"key_reused"}`
+
+fn add_survey(edit tx: Tx, truck: Truck, new: NewSurvey) -> Survey {
   route_id = error.found(
     tx.one<Int>("select id from {access.routes_for_truck(truck)} where id = {new.route_id}")
   )
-  Created(row.required(tx.execute_one<Survey>("""
+  row.required(tx.execute_one<Survey>("""
     insert into {access.own_surveys(truck)} (route_id, truck_id, surveyed_on, start_m, end_m, status)
     values ({route_id}, {truck.id}, {new.surveyed_on}, {new.start_m}, {new.start_m}, 'uploading')
     returning *
-    """)))
+    """))
 }
 
 // A truck that has lost its place goes on from the reply's end_m.

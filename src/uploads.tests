@@ -1,6 +1,6 @@
 import keys { FakeKeys }
 import tasks
-import server/scenarios
+import server/scenarios { TestClient, kill, move_clock, start }
 import server/test_db
 import ./scene { set_up, try_begin, try_send, with_server }
 
@@ -74,5 +74,72 @@ test "of two batches that are sent at once for the same road, one is kept whole"
     statuses = tasks.map(["[1, 2]", "[3, 4, 5]"], batch => try_send(truck, id, 0, batch).status())
     expect statuses.sorted() == [200, 409]
     expect stored() == if statuses[0] == 200 { "0:1 10:2" } else { "0:3 10:4 20:5" }
+  })
+}
+
+fn retrying(truck: TestClient, key: Str) -> TestClient { truck.with_header("idempotency-key", key) }
+
+fn survey_count() -> Int { test_db.rows("select id from survey").size }
+
+test "a retry under its idempotency key begins no second survey, for a day" {
+  with_server(() => {
+    (boss, north) = set_up()
+    first = try_begin(retrying(north, "run 1"), 1)
+    _ = try_send(north, first.int_at("id"), 0, "[1]")
+    kill()
+    start([])
+    move_clock(23h)
+    again = try_begin(retrying(north, "run 1"), 1)
+    expect again.status() == 201 and again.body == first.body
+    expect again.contains("x-already-done") and not first.contains("x-already-done")
+
+    other_request = try_begin(retrying(north, "run 1"), 1, start_m: 10)
+    expect other_request.status() == 409 and other_request.text_at("code") == "key_reused"
+    expect survey_count() == 1
+
+    // Another key, an empty one, another truck's use of the same one and another day each begin
+    // one.
+    expect try_begin(retrying(north, "run 2"), 1).int_at("id") == 2
+    for id in [3, 4] { expect try_begin(retrying(north, ""), 1).int_at("id") == id }
+    south = scene.add_truck(boss, "south")
+    expect try_begin(retrying(south, "run 1"), 1).int_at("truck_id") == 2
+    move_clock(2h)
+    expect try_begin(retrying(north, "run 1"), 1).int_at("id") == 6
+  })
+}
+
+test "a refusal doesn't use up an idempotency key" {
+  with_server(() => {
+    (boss, north) = set_up()
+    expect try_begin(retrying(north, "run 1"), 2).status() == 404
+    _ = scene.try_add_route(boss, "A2", 20)
+    expect try_begin(retrying(north, "run 1"), 2).status() == 201
+  })
+}
+
+test "a retry begins no second survey, though its truck has a new key" {
+  is_revoked_first = each(false, true)
+  with_server(() => {
+    (boss, north) = set_up()
+    first = try_begin(retrying(north, "run 1"), 1)
+    if is_revoked_first { expect boss.delete("/trucks/1/key").status() == 204 }
+    renewed = scene.with_key("north", scene.try_new_key(boss, 1))
+
+    expect try_begin(retrying(north, "run 1"), 1).status() == 401
+    expect try_begin(retrying(renewed, "run 1"), 1).body == first.body
+    expect survey_count() == 1
+  })
+}
+
+test "whatever fails, a request and its retries begin one survey" {
+  set_time_limit(5m)
+  with_server(() => {
+    (_, north) = set_up()
+    truck = retrying(north, "run 1")
+    replies = simulate(() => tasks.map_index(2, _ => try_begin(truck, 1)))
+
+    last = try_begin(truck, 1)
+    expect last.status() == 201 and survey_count() == 1
+    expect replies.all(reply => reply.end is not :status(201) or reply.body == last.body)
   })
 }
