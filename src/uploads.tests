@@ -1,6 +1,6 @@
 import keys { FakeKeys }
 import tasks
-import server/scenarios { TestClient, kill, move_clock, start }
+import server/scenarios { TestClient, kill, move_clock, start, wait }
 import server/test_db
 import ./scene { set_up, try_begin, try_send, with_server }
 
@@ -141,5 +141,91 @@ test "whatever fails, a request and its retries begin one survey" {
     last = try_begin(truck, 1)
     expect last.status() == 201 and survey_count() == 1
     expect replies.all(reply => reply.end is not :status(201) or reply.body == last.body)
+  })
+}
+
+type KeyEnding = revoked | replaced
+
+fn end_key(boss: TestClient, how: KeyEnding) {
+  match how {
+    :revoked => expect boss.delete("/trucks/1/key").status() == 204
+    :replaced => expect scene.try_new_key(boss, 1).status() == 201
+  }
+}
+
+test "a request saves nothing if its key ends while its body is on its way" {
+  (how, step) = (each(KeyEnding.all), each("begin", "send", "complete"))
+  with_server(() => {
+    (boss, north) = set_up()
+    id = try_begin(north, 1).int_at("id")
+    _ = try_send(north, id, 0, "[1]")
+    slow = north.with_slow_body(10s)
+    expect try_send(slow, id, 10, "[2]").status() == 200  // so slowness alone isn't refused
+    before = boss.get("/routes/1/surveys").body
+
+    (reply, _) = tasks.all(
+      () => match step {
+        "begin" => try_begin(slow, 1)
+        "send" => try_send(slow, id, 20, "[3]")
+        else => scene.try_complete(slow, id, 20)
+      },
+      () => {
+        wait(2s)
+        end_key(boss, how)
+      },
+    )
+    expect reply.status() == 401
+    expect stored() == "0:1 10:2" and boss.get("/routes/1/surveys").body == before
+  })
+}
+
+test "a batch that's being saved as its key ends is saved before the admin is answered" {
+  how = each(KeyEnding.all)
+  with_server(() => {
+    (boss, north) = set_up()
+    id = try_begin(north, 1).int_at("id")
+    (_, reply, when_answered) = tasks.all(
+      // The batch has passed its key's check when it comes to wait for this lock.
+      () => with db.Pool = db.new_pool(), db.Db = test_db.of_scene() {
+        db.transaction_no_retry(tx => {
+          tx.execute("lock table reading in share mode")
+          _ = tx.one<Int>("select 1")
+          wait(2s)
+        })
+      },
+      () => {
+        wait(500ms)
+        try_send(north, id, 0, "[1, 2]")
+      },
+      () => {
+        wait(1s)
+        expect stored() == ""
+        end_key(boss, how)
+        stored()
+      },
+    )
+    expect reply.status() == 200 and when_answered == "0:1 10:2"
+    expect try_send(north, id, 20, "[3]").status() == 401
+  })
+}
+
+test "however a batch races the end of its key, nothing is saved after that end" {
+  set_time_limit(5m)
+  how = each(KeyEnding.all)
+  with_server(() => {
+    (boss, north) = set_up()
+    id = try_begin(north, 1).int_at("id")
+    (reply, when_answered) = simulate(
+      only: [],
+      () => tasks.all(
+        () => try_send(north, id, 0, "[1, 2]"),
+        () => {
+          end_key(boss, how)
+          stored()
+        },
+      ),
+    )
+    expect stored() == when_answered
+    expect (reply.status(), when_answered) is (200, "0:1 10:2") | (401, "")
   })
 }
