@@ -10,11 +10,16 @@ pub spec fn departure(readings: [Roughness], at: Int) -> Int {
   readings.size * readings[at].units - readings.sum(reading => reading.units)
 }
 
+// Each of a survey's readings is at most 10,000,000 thousandths, so no sum is further from zero.
+const largest_sum = max_readings * max_readings * 10_000_000
+
 // Returns the cumulative difference at each place, times the count of readings.
 pub fn differences(readings: [Roughness]) -> List<Int> {
   require readings.size <= max_readings
   claim result.size == readings.size + 1 and result[0] == 0
   claim every at in 0..readings.size { result[at + 1] - result[at] == departure(readings, at) }
+
+  claim every sum in result { -largest_sum <= sum <= largest_sum }
 
   // **Back to zero.** The cumulative differences return exactly to zero at the end of the route.
   claim result[readings.size] == 0

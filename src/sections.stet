@@ -15,11 +15,32 @@ pub fn split(readings: [Roughness], start_m: Position, min_m: MinLength) -> List
     uses nothing {
   require 1 <= readings.size <= max_readings
 
+  // **Always an answer.** So no readings can leave a completed survey without its sections.
+  claim never panics
+  claim terminates
+
   // **Exact cover.** The sections run from end to end of the survey, with no gap or overlap.
   claim result.size >= 1 and result[0].start_m == start_m
   claim result[result.size - 1].end_m == start_m + 10 * readings.size
   claim every at in 1..result.size { result[at].start_m == result[at - 1].end_m }
   claim every section in result { section.start_m < section.end_m }
+
+  // **Whole readings.** No cut falls inside the ten metres that a reading stands for.
+  claim every section in result {
+    start_m <= section.start_m
+      and section.end_m <= start_m + 10 * readings.size
+      and (section.start_m - start_m) % 10 == 0
+      and (section.end_m - start_m) % 10 == 0
+  }
+
+  // **Its own figures.** Each section has the mean and the spread of just its own readings.
+  claim every section in result {
+    is_mean(section.mean, readings_between(readings, start_m, section.start_m, section.end_m))
+  }
+
+  claim every section in result {
+    is_spread(section.std_dev, readings_between(readings, start_m, section.start_m, section.end_m))
+  }
 
   // **Long enough.** No section is shorter than the minimum, unless the whole survey is.
   claim if 10 * readings.size >= min_m {
@@ -52,9 +73,41 @@ pub fn split(readings: [Roughness], start_m: Position, min_m: MinLength) -> List
   })
 }
 
+// The readings from one position to another, of a survey that begins at start_m.
+pub spec fn readings_between(
+  readings: [Roughness],
+  start_m: Int,
+  from_m: Int,
+  to_m: Int,
+) -> [Roughness] {
+  readings[(from_m - start_m) / 10..(to_m - start_m) / 10]
+}
+
+// Whether the exact mean is within half of a thousandth of this, with a half rounded up.
+pub spec fn is_mean(shown: Measure, readings: [Roughness]) -> Bool {
+  (2 * shown.units - 1) * readings.size
+    <= 2 * readings.sum(reading => reading.units)
+    < (2 * shown.units + 1) * readings.size
+}
+
+// The population's variance, times the square of the count of readings.
+spec fn scaled_variance(readings: [Roughness]) -> Int {
+  total = readings.sum(reading => reading.units)
+  readings.size * readings.sum(reading => reading.units * reading.units) - total * total
+}
+
+// Whether the variance's exact root is within half of a thousandth of this, with a half rounded up.
+spec fn is_spread(shown: Measure, readings: [Roughness]) -> Bool {
+  low = max(2 * shown.units - 1, 0) * readings.size
+  high = (2 * shown.units + 1) * readings.size
+  shown.units >= 0 and low * low <= 4 * scaled_variance(readings) < high * high
+}
+
 // To the nearest thousandth, with a half rounded up.
 pub fn mean(readings: [Roughness]) -> Measure {
   require 1 <= readings.size <= max_readings
+  claim is_mean(result, readings)
+  claim never panics
 
   Measure.units(readings.sum(reading => reading.units)).div(readings.size, :half_up)
 }
@@ -63,9 +116,16 @@ pub fn mean(readings: [Roughness]) -> Measure {
 // so a level section's is exactly zero.
 fn std_dev(readings: [Roughness]) -> Measure {
   require 1 <= readings.size <= max_readings
+  claim is_spread(result, readings)
+  claim never panics
 
   var total: i128 = 0, squares: i128 = 0
-  for reading in readings {
+  for at, reading in readings {
+    invariant total == readings[..at].sum(done => done.units)
+    invariant squares == readings[..at].sum(done => done.units * done.units)
+    invariant at * squares >= total * total and 0 <= squares <= at * 100_000_000_000_000
+
+    proof variance_stays_positive(at, total, squares, reading.units)
     total += reading.units
     squares += reading.units * reading.units
   }
@@ -73,5 +133,29 @@ fn std_dev(readings: [Roughness]) -> Measure {
   // The root of four times the variance is twice the deviation, which shows how to round it.
   count = i128(readings.size)
   doubled = Int(4 * (count * squares - total * total) / (count * count)).isqrt()
+  proof root_rounds(4 * scaled_variance(readings), readings.size, doubled)
   Measure.units((doubled + 1) / 2)
+}
+
+// So the root above is never taken of a negative number.
+proof fn variance_stays_positive(count: Int, total: Int, squares: Int, next: Int) {
+  require count >= 0 and squares >= 0 and count * squares >= total * total
+  claim (count + 1) * (squares + next * next) >= (total + next) * (total + next)
+
+  prove (count * next - total) * (count * next - total) >= 0
+  prove count * (squares + count * next * next - 2 * total * next) >= 0
+  prove squares + count * next * next - 2 * total * next >= 0
+}
+
+// Dropping the fractions of the quotient and of its root doesn't change how the root is rounded.
+proof fn root_rounds(scaled: Int, count: Int, root: Int) {
+  require scaled >= 0 and count >= 1 and root >= 0
+  require root * root <= scaled / (count * count) < (root + 1) * (root + 1)
+
+  spec low = max(2 * ((root + 1) / 2) - 1, 0) * count
+  spec high = (2 * ((root + 1) / 2) + 1) * count
+  claim low * low <= scaled < high * high
+
+  prove (root * count) * (root * count) <= scaled < ((root + 1) * count) * ((root + 1) * count)
+  prove 0 <= low <= root * count and (root + 1) * count <= high
 }
