@@ -97,5 +97,62 @@ pub Migrations is db.Schema {
           or not exists (select 1 from survey where route_id = new.id and status = 'sectioned')
         """,
     ),
+
+    // What a truck sent stays as it was sent. The builds before these steps keep their rules too.
+    db_rules.on_delete("reading_is_kept", "reading", "false").ignorable(),
+    db_rules.on_delete("survey_is_kept", "survey", "false").ignorable(),
+    db_rules.on_insert(
+      "survey_begins_empty",
+      "survey",
+      "new.status = 'uploading' and new.end_m = new.start_m",
+    ).ignorable(),
+    db_rules.on_update(
+      "survey_only_moves_on",
+      "survey",
+      """
+        (new.id, new.route_id, new.truck_id, new.surveyed_on, new.start_m)
+          = (old.id, old.route_id, old.truck_id, old.surveyed_on, old.start_m)
+        and case old.status
+          when 'uploading' then new.status in ('uploading', 'sectioning') and new.end_m >= old.end_m
+          when 'sectioning' then new.status in ('sectioning', 'sectioned') and new.end_m = old.end_m
+          else new.status = 'sectioning' and new.end_m = old.end_m
+        end
+        """,
+    ).ignorable(),
+    db_rules.on_update(
+      "readings_fill_completed_survey",
+      "survey",
+      """
+        old.status <> 'uploading' or new.status = 'uploading' or (
+          select 10 * count(*) = new.end_m - new.start_m
+            and bool_and(at_m >= new.start_m and at_m < new.end_m and at_m % 10 = 0)
+          from reading where survey_id = new.id)
+        """,
+    ).ignorable(),
+
+    // A step from db_rules would run for each row, which made a long upload three times as slow.
+    // This runs once for each statement. It writes the survey's row so that another transaction
+    // can't change the status meanwhile, at any level of isolation.
+    db.step(
+      "readings_need_uploading_survey",
+      """
+        create function require_survey_status() returns trigger language plpgsql as $$
+        declare
+          others bigint;
+        begin
+          with held as (
+            update survey set status = status
+            where id = any(array(select distinct survey_id from changed)) returning status)
+          select count(*) into others from held where status <> tg_argv[0];
+          if others > 0 then
+            raise exception 'broke the rule %', tg_name;
+          end if;
+          return null;
+        end $$;
+        create trigger readings_need_uploading_survey after insert on reading
+          referencing new table as changed
+          for each statement execute function require_survey_status('uploading')
+        """,
+    ).ignorable(),
   ]
 }

@@ -1,0 +1,104 @@
+// No route should be able to break these rules, so the tests send statements of their own.
+import error
+import keys { FakeKeys }
+import sql
+import server/scenarios { kill }
+import server/test_db
+import ./scene { set_up, try_begin, try_send, upload, with_server }
+
+with scenarios, Keys, KeyChecks = FakeKeys.with_keys([("DATABASE_URL", "".bytes)])
+
+// Survey 1 is sectioned, 2 is waiting for its job, and 3 is being uploaded. Each runs from 100 m to
+// 140 m. Survey 4 has only been begun. The server is then stopped, so that they stay so.
+fn with_surveys(check: fn()) {
+  with_server(() => {
+    (boss, truck) = set_up()
+    _ = scene.try_add_route(boss, "A2", 20)
+    _ = scene.add_truck(boss, "south")
+    expect scene.spans(boss, upload(truck, "[1, 1, 5, 5]", start_m: 100)) == "100-120 120-140"
+    for _ in 2..=4 { _ = try_begin(truck, 1, 100) }
+    for id in [2, 3] { _ = try_send(truck, id, 100, "[1, 1, 5, 5]") }
+    kill()
+    expect refusal("update survey set status = 'sectioning' where id = 2") is none
+    check()
+  })
+}
+
+// Runs a statement in a transaction of its own, and returns why the database refused it.
+fn refusal(statement: sql.Statement) -> error.Error? {
+  with db.Pool = db.new_pool(), db.Db = test_db.of_scene() {
+    _ = db.execute(statement) catch e { return e }
+  }
+
+  none
+}
+
+fn breaks(rule: Str, statement: sql.Statement) -> Bool {
+  refusal(statement) is some(e) and e.status == 500 and e.detail() == "it broke the rule {rule}"
+}
+
+// Whether one of our own triggers refuses it. Their errors have no rule's name, but Postgres's code
+// for `raise exception`.
+fn trips_trigger(statement: sql.Statement) -> Bool {
+  refusal(statement) is some(e) and e.status == 500 and e.code == "P0001"
+}
+
+test "a reading is never changed or deleted, and a completed survey gets no more" {
+  with_surveys(() => {
+    for id in 1..=3 {
+      expect breaks("reading_is_kept", "delete from reading where survey_id = {id} and at_m = 130")
+      expect breaks("reading_is_final", "update reading set roughness = 2 where survey_id = {id}")
+    }
+
+    for id in [1, 2] {
+      expect trips_trigger("insert into reading values ({id}, 140, 1)")
+    }
+
+    expect refusal("insert into reading values (3, 140, 1)") is none
+    expect refusal("truncate reading") is some(e) and e.code == "55000"  // from reading_is_kept
+  })
+}
+
+test "a survey is never deleted, rewritten, shortened or opened again" {
+  with_surveys(() => {
+    expect breaks("survey_is_kept", "delete from survey where id = 4")
+    expect breaks(
+      "survey_begins_empty",
+      "insert into survey values (5, 1, 1, now(), 0, 0, 'sectioned')",
+    )
+    expect breaks(
+      "survey_begins_empty",
+      "insert into survey values (5, 1, 1, now(), 0, 10, 'uploading')",
+    )
+
+    rule = "survey_only_moves_on"
+    for id in [2, 3] {
+      expect breaks(rule, "update survey set route_id = 2 where id = {id}")
+      expect breaks(rule, "update survey set truck_id = 2 where id = {id}")
+      expect breaks(rule, "update survey set surveyed_on = '2020-01-01' where id = {id}")
+      expect breaks(rule, "update survey set start_m = 110 where id = {id}")
+      expect breaks(rule, "update survey set end_m = 130 where id = {id}")
+    }
+
+    expect breaks(rule, "update survey set id = 5 where id = 4")
+    expect breaks(rule, "update survey set status = 'lost' where id = 2")
+    for id in [1, 2] {
+      expect breaks(rule, "update survey set status = 'uploading' where id = {id}")
+      expect breaks(rule, "update survey set status = 'sectioning', end_m = 150 where id = {id}")
+    }
+  })
+}
+
+test "a survey is completed only with one reading for each ten metres" {
+  // Its end moves by one reading. That's missing, or outside, or out of step, or has another by it.
+  added: List<Int> = each([], [90], [150], [145], [140, 150])
+  with_surveys(() => {
+    rule = "readings_fill_completed_survey"
+    expect breaks(rule, "update survey set status = 'sectioning' where id = 4")
+    for at_m in added {
+      expect refusal("insert into reading values (3, {at_m}, 1)") is none
+    }
+
+    expect breaks(rule, "update survey set status = 'sectioning', end_m = 150 where id = 3")
+  })
+}
