@@ -119,32 +119,39 @@ pub Migrations is db.Schema {
         end
         """,
     ).ignorable(),
-    db_rules.on_update(
+
+    // These are triggers because a step from db_rules costs something for each reading that's
+    // added, which made a long upload two to three times as slow.
+    db.step(
       "readings_fill_completed_survey",
-      "survey",
       """
-        old.status <> 'uploading' or new.status = 'uploading' or (
-          select 10 * count(*) = new.end_m - new.start_m
-            and bool_and(at_m >= new.start_m and at_m < new.end_m and at_m % 10 = 0)
-          from reading where survey_id = new.id)
+        create function require_all_readings() returns trigger language plpgsql as $$
+        begin
+          if (select 10 * count(*) = new.end_m - new.start_m
+                and bool_and(at_m >= new.start_m and at_m < new.end_m and at_m % 10 = 0)
+              from reading where survey_id = new.id) is not true then
+            raise exception 'broke the rule %', tg_name;
+          end if;
+          return null;
+        end $$;
+        create trigger readings_fill_completed_survey after update on survey for each row
+          when (old.status = 'uploading' and new.status <> 'uploading')
+          execute function require_all_readings()
         """,
     ).ignorable(),
 
-    // A step from db_rules would run for each row, which made a long upload three times as slow.
-    // This runs once for each statement. It writes the survey's row so that another transaction
-    // can't change the status meanwhile, at any level of isolation.
+    // It writes the survey's row so that no other transaction can change the status meanwhile, at
+    // any level of isolation. Once is enough, and each further write would slow the foreign keys.
     db.step(
       "readings_need_uploading_survey",
       """
         create function require_survey_status() returns trigger language plpgsql as $$
         declare
-          others bigint;
+          ids bigint[] := array(select distinct survey_id from changed);
         begin
-          with held as (
-            update survey set status = status
-            where id = any(array(select distinct survey_id from changed)) returning status)
-          select count(*) into others from held where status <> tg_argv[0];
-          if others > 0 then
+          update survey set status = status
+          where id = any(ids) and xmin <> pg_current_xact_id()::xid;
+          if exists (select 1 from survey where id = any(ids) and status <> tg_argv[0]) then
             raise exception 'broke the rule %', tg_name;
           end if;
           return null;
@@ -152,6 +159,27 @@ pub Migrations is db.Schema {
         create trigger readings_need_uploading_survey after insert on reading
           referencing new table as changed
           for each statement execute function require_survey_status('uploading')
+        """,
+    ).ignorable(),
+
+    // The job replaces a survey's sections and marks it as sectioned in one transaction. A rule
+    // that's checked at the commit couldn't tell that from an edit of sections that are on show.
+    db_rules.on_update("section_is_final", "section", "false").ignorable(),
+    db.step(
+      "sections_need_sectioning_survey",
+      """
+        create trigger new_sections_need_sectioning_survey after insert on section
+          referencing new table as changed
+          for each statement execute function require_survey_status('sectioning');
+        create trigger old_sections_need_sectioning_survey after delete on section
+          referencing old table as changed
+          for each statement execute function require_survey_status('sectioning');
+        create function refuse_statement() returns trigger language plpgsql as $$
+        begin
+          raise exception 'broke the rule %', tg_name;
+        end $$;
+        create trigger sections_are_not_truncated before truncate on section
+          for each statement execute function refuse_statement()
         """,
     ).ignorable(),
   ]

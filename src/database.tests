@@ -2,8 +2,10 @@
 import error
 import keys { FakeKeys }
 import sql
-import server/scenarios { kill }
+import tasks
+import server/scenarios { kill, start, wait }
 import server/test_db
+import ./main as server
 import ./scene { set_up, try_begin, try_send, upload, with_server }
 
 with scenarios, Keys, KeyChecks = FakeKeys.with_keys([("DATABASE_URL", "".bytes)])
@@ -93,12 +95,83 @@ test "a survey is completed only with one reading for each ten metres" {
   // Its end moves by one reading. That's missing, or outside, or out of step, or has another by it.
   added: List<Int> = each([], [90], [150], [145], [140, 150])
   with_surveys(() => {
-    rule = "readings_fill_completed_survey"
-    expect breaks(rule, "update survey set status = 'sectioning' where id = 4")
+    expect trips_trigger("update survey set status = 'sectioning' where id = 4")
     for at_m in added {
       expect refusal("insert into reading values (3, {at_m}, 1)") is none
     }
 
-    expect breaks(rule, "update survey set status = 'sectioning', end_m = 150 where id = 3")
+    expect trips_trigger("update survey set status = 'sectioning', end_m = 150 where id = 3")
+  })
+}
+
+test "sections that are on show can't be changed, deleted or added to" {
+  with_surveys(() => {
+    expect breaks("section_is_final", "update section set mean = 2 where start_m = 100")
+    expect breaks("section_is_final", "update section set end_m = 110 where start_m = 100")
+    expect trips_trigger("delete from section where start_m = 100")
+    expect trips_trigger("delete from section")
+    expect trips_trigger("truncate section")
+    expect trips_trigger("insert into section values (1, 110, 130, 1, 0)")
+
+    // Only a survey that's waiting for its sections takes any, even beside one that does.
+    expect trips_trigger("insert into section values (3, 100, 140, 1, 0)")
+    expect trips_trigger("insert into section values (2, 100, 140, 1, 0), (1, 140, 160, 1, 0)")
+    expect refusal("insert into section values (2, 100, 140, 1, 0)") is none
+    expect refusal("delete from section where survey_id = 2") is none
+
+    start([])
+    expect scene.spans(scene.admin(), 1) == "100-120 120-140"
+  })
+}
+
+test "a survey isn't put on show while another program is taking one of its sections away" {
+  with_surveys(() => {
+    expect refusal("insert into section values (2, 100, 120, 1, 0), (2, 120, 140, 5, 0)") is none
+    (_, refused) = tasks.all(
+      () => with db.Pool = db.new_pool(), db.Db = test_db.of_scene() {
+        db.transaction_no_retry(tx => {
+          expect tx.execute_and_count("delete from section where survey_id = 2 and start_m = 120")
+            == 1
+          wait(2s)
+        })
+      },
+      () => {
+        wait(1s)
+        with db.Pool = db.new_pool(), db.Db = test_db.of_scene() {
+          // At this level, only the trigger's hold on the survey's row keeps the two apart.
+          db.read_committed(tx => {
+            tx.execute("update survey set status = 'sectioned' where id = 2")
+          }) catch e {
+            return some(e)
+          }
+        }
+
+        none
+      },
+    )
+    expect refused is some(e) and e.detail() == "it broke the rule sections_cover_survey"
+  })
+}
+
+test "a database from before these rules goes on with the surveys that it has" {
+  steps = Migrations.steps[..14]
+  rows: List<Sql> = [
+    "insert into route values (1, 'A1', 20)",
+    "insert into truck values (1, 'north')",
+    "insert into survey values (1, 1, 1, '2026-06-01', 0, 40, 'sectioned'), (2, 1, 1, '2026-06-01', 0, 20, 'uploading')",
+    "insert into reading values (1, 0, 1), (1, 10, 1), (1, 20, 5), (1, 30, 5), (2, 0, 1), (2, 10, 1)",
+    "insert into section values (1, 0, 20, 1, 0), (1, 20, 40, 5, 0)",
+  ]
+  settings: List<Text> = ["ADMIN_NAME=admin", "ADMIN_PASSWORD={scene.admin_password}"]
+  test_db.run(server.main, steps, settings: settings, inserts: rows, () => {
+    boss = scene.admin()
+    expect trips_trigger("delete from section")
+    expect scene.try_set_minimum(boss, 30).status() == 200
+    expect scene.spans(boss, 1) == "0-40"
+
+    truck = scene.with_key("north", scene.try_new_key(boss, 1))
+    expect try_send(truck, 2, 20, "[1, 5, 5, 5]").status() == 200
+    expect scene.try_complete(truck, 2, 60).status() == 200
+    expect scene.spans(boss, 2) == "0-30 30-60"
   })
 }
