@@ -2,6 +2,7 @@ import keys { FakeKeys }
 import server/access_test { Customer }
 import server/request_search
 import server/scenarios { anonymous }
+import server/two_worlds
 import ./scene { admin, try_add_route, try_log_in, with_server }
 
 // The test database accepts any client, so its password is empty.
@@ -27,7 +28,10 @@ fn set_up_truck(name: Str) -> Customer {
   route_id = try_add_route(engineer, name, 20).int_at("id")
   id = scene.upload(truck, "[1, 1, 5, 5]", route_id)
   _ = scene.await_sections(engineer, id)
-  _ = engineer.get("/surveys/{id}/comparison/{id}")
+  for path in ["/surveys/{id}/sections", "/surveys/{id}/comparison/{id}"] {
+    _ = engineer.get("{path}?after={engineer.get("{path}?limit=1").text_at("next")}")
+  }
+
   _ = scene.try_send(truck, scene.try_begin(truck, route_id).int_at("id"), 0, "[2, 3]")
   Customer {
     people: [truck],
@@ -46,4 +50,29 @@ test "each route keeps trucks apart, and each role to its own work" {
 test "no request panics or breaks a rule of the database" (seed: request_search.Seed) {
   set_time_limit(5m)
   request_search.run(with_server, seed, set_up_truck, requests: 250)
+}
+
+// A truck's own refusals tell it whether a batch agrees with what's stored, and where that ends.
+test "a truck can't tell what another truck measured, or how far it has got" {
+  set_time_limit(5m)
+  other_batch = each("[1, 7]", "[1, 2, 3]")
+  two_worlds.run(with_server, worlds => {
+    (boss, north) = scene.set_up()
+    south = scene.add_truck(boss, "south")
+    id = scene.try_begin(north, 1).int_at("id")
+    _ = worlds.secretly_either(
+      owner: boss,
+      outsiders: [south, anonymous()],
+      () => scene.try_send(north, id, 0, "[1, 2]"),
+      () => scene.try_send(north, id, 0, other_batch),
+    )
+
+    _ = scene.try_send(south, id, 0, "[1, 2]")
+    _ = scene.try_complete(south, id, 20)
+    _ = scene.upload(south, "[1, 2]")
+
+    // Engineers see what was measured once it's sectioned.
+    _ = scene.try_complete(north, id, north.get("/uploads/{id}").int_at("end_m"))
+    _ = scene.await_sections(boss, id)
+  })
 }

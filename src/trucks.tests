@@ -1,6 +1,6 @@
 import keys { FakeKeys }
 import tasks
-import server/scenarios
+import server/scenarios { checkpoint }
 import ./scene { try_new_key, with_key, with_server }
 
 with scenarios, Keys, KeyChecks = FakeKeys.with_keys([("DATABASE_URL", "".bytes)])
@@ -51,5 +51,29 @@ test "a truck isn't an engineer, and an engineer isn't a truck" {
     expect scene.try_add_route(north, "A1", 100).status() == 401
     expect try_new_key(north, 1).status() == 401
     expect boss.get("/whoami").status() == 401
+  })
+}
+
+test "a key and a password are never logged or saved as they are" {
+  with_server(() => {
+    since = checkpoint()
+    boss = scene.admin()
+    _ = boss.post("/trucks", `{"name":"north"}`)
+
+    // A reply that was kept for a retry would hold the key.
+    retrying = boss.with_header("idempotency-key", "north's key")
+    issued = try_new_key(retrying, 1)
+    key = issued.text_at("key")
+    expect not try_new_key(retrying, 1).contains(key)
+    expect not boss.get("/trucks").contains(key)
+
+    north = with_key("north", issued)
+    expect north.get("/whoami").status() == 200
+    expect scene.try_begin(north, 9).status() == 404
+    expect boss.delete("/trucks/1/key").status() == 204
+    expect north.get("/whoami").status() == 401
+
+    expect since.places_reached("north") == [:peer("sql")]  // so the search does find a text
+    expect since.places_reached(key) == [] and since.places_reached(scene.admin_password) == []
   })
 }

@@ -15,7 +15,8 @@ type Truck = north | south
 
 // With only two levels, a batch that goes over old road often agrees about it.
 type Level = smooth | rough
-type Levels = List<Level> where 1 <= it.size <= 5
+type MoreLevels = List<Level> where it.size <= 4
+data Levels { first: Level, rest: MoreLevels }
 
 // How many readings before the survey's end a request points. -1 is past the end.
 type Back = Int where -1 <= it <= 2
@@ -64,8 +65,12 @@ fn outcome(reply: Reply) -> Text {
   if reply.status() == 409 { reply.text_at("code") } else { "{reply.status()}" }
 }
 
-fn as_readings(levels: [Level]) -> List<Roughness> {
-  levels.map(level => if level == :smooth { Roughness(1) } else { Roughness(5) })
+fn as_readings(levels: Levels) -> List<Roughness> {
+  ([levels.first] + levels.rest).map(level => if level == :smooth {
+    Roughness(1)
+  } else {
+    Roughness(5)
+  })
 }
 
 fn stored(id: Int) -> List<Text> {
