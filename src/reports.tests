@@ -1,5 +1,7 @@
+import json
 import keys { FakeKeys }
-import server/scenarios { Reply }
+import tasks
+import server/scenarios { Reply, TestClient, wait }
 import ./scene { await_sections, set_up, try_begin, try_set_minimum, upload, with_server }
 
 with scenarios, Keys, KeyChecks = FakeKeys.with_keys([("DATABASE_URL", "".bytes)])
@@ -74,6 +76,42 @@ test "a page doesn't follow one that was read under another minimum" {
         expect boss.get(second_page).body == before.body
       }
     }
+  })
+}
+
+// Reads a list a row at a time, and begins again whenever it's refused.
+fn spans_by_page(engineer: TestClient, path: Str, pause: Duration) -> Text {
+  var found = List<Text>(), after = ""
+  loop {
+    page = engineer.get("{path}?limit=1&after={after}")
+    if page.status() == 409 {
+      (found, after) = ([], "")
+      wait(100ms)
+      continue
+    }
+
+    found.push("{page.int_at("items.0.start_m")}-{page.int_at("items.0.end_m")}")
+    after = json.parse(page.body).at("next").opt_text() else return found.join(" ")
+    wait(pause)
+  }
+}
+
+test "engineers who page as the minimum changes each get one whole set of sections" {
+  set_time_limit(5m)
+  with_server(() => {
+    (boss, truck) = set_up()
+    id = upload(truck, "[1, 1, 5, 5, 5, 1, 1, 1]")
+    _ = await_sections(boss, id)
+    (quick, slow, changed) = simulate(
+      only: [],
+      () => tasks.all(
+        () => spans_by_page(boss, "/surveys/{id}/sections", 0s),
+        () => spans_by_page(boss, "/surveys/{id}/comparison/{id}", 2s),
+        () => try_set_minimum(boss, 30),
+      ),
+    )
+    expect changed.status() == 200
+    for found in [quick, slow] { expect found == "0-20 20-50 50-80" or found == "0-50 50-80" }
   })
 }
 
