@@ -121,6 +121,7 @@ fn std_dev(readings: [Roughness]) -> Measure {
 
   var total: i128 = 0, squares: i128 = 0
   for at, reading in readings {
+    // Both sums are exact, and the variance that they give is never negative.
     invariant total == readings[..at].sum(done => done.units)
     invariant squares == readings[..at].sum(done => done.units * done.units)
     invariant at * squares >= total * total and 0 <= squares <= at * 100_000_000_000_000
@@ -143,8 +144,6 @@ proof fn variance_stays_positive(count: Int, total: Int, squares: Int, next: Int
   claim (count + 1) * (squares + next * next) >= (total + next) * (total + next)
 
   prove (count * next - total) * (count * next - total) >= 0
-  prove count * (squares + count * next * next - 2 * total * next) >= 0
-  prove squares + count * next * next - 2 * total * next >= 0
 }
 
 // Dropping the fractions of the quotient and of its root doesn't change how the root is rounded.
@@ -157,5 +156,4 @@ proof fn root_rounds(scaled: Int, count: Int, root: Int) {
   claim low * low <= scaled < high * high
 
   prove (root * count) * (root * count) <= scaled < ((root + 1) * count) * ((root + 1) * count)
-  prove 0 <= low <= root * count and (root + 1) * count <= high
 }
