@@ -22,6 +22,9 @@
 6. Only the truck that began a survey can add to it, and only while its key is good.
 7. A reading that was accepted is never lost, changed or counted twice, and every completed survey
    gets its sections.
+8. A survey's sections change only by being worked out again from its readings.
+9. A truck can't see what another has measured. Surveys are numbered in one sequence, so it can tell
+   how many there are.
 
 ## Other rules
 - A reading stands for the ten metres that follow its position. A survey may cover any part of a

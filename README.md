@@ -33,6 +33,7 @@ The sheet has two sections: 0 to 40 m with a mean of 1.500, and 40 to 70 m with 
 ## The API
 Bodies are JSON. Send a session's token or a truck's key as a bearer token. A list is
 `{items, next}`, and takes `?limit=` and `?after=NEXT`, apart from the engineers, who come all at once.
+If a page of sections or of a comparison gets 409 `sections_changed`, begin again from the first.
 
 | Who | Request | What it does |
 |-|-|-|
@@ -48,26 +49,53 @@ Bodies are JSON. Send a session's token or a truck's key as a bearer token. A li
 | Admin | `POST /engineers` `{name, password}`, `GET /engineers`, `DELETE /engineers/:id` | Manages engineers. An admin is an engineer too |
 | | `POST /trucks` `{name}` | Adds a truck |
 | | `POST /trucks/:id/key` `{password}`, `DELETE /trucks/:id/key` | Replaces or revokes its `key`, which is shown once. The password is the admin's |
-| Truck | `POST /uploads` `{route_id, surveyed_on, start_m}` | Begins a survey. Send an `Idempotency-Key` header so that a retry doesn't begin another |
+| Truck | `POST /uploads` `{route_id, surveyed_on, start_m}` | Begins a survey. Send an `Idempotency-Key` header so that a retry within a day doesn't begin another |
 | | `POST /uploads/:id/readings` `{from_m, readings}` | Adds up to 10,000 readings. It's safe to repeat |
 | | `POST /uploads/:id/complete` `{end_m}` | Ends the upload, and starts the sectioning. It's safe to repeat |
 | | `GET /uploads/:id`, `GET /whoami` | Says how far an upload has got, or whose the key is |
 
 ## What's proved, and what's tested
 **Proved,** of the sections that are worked out from any survey's readings and any minimum length:
-- They cover the survey from end to end, with no gaps or overlaps.
+- They cover the survey from end to end, with no gaps or overlaps, and each has whole readings.
 - None is shorter than the minimum, unless the whole survey is, and then there's just one.
 - The road is cut only where the running sum changes direction. Such a turn is passed over only if
   it's nearer than the minimum to a cut or an end.
 - The cumulative differences, scaled by the count of readings, return exactly to zero.
+- Each has the mean and the standard deviation of its own readings, rounded to the nearest thousandth.
+- Working them out always ends, and never overflows or panics. How long it takes, and how much
+  memory, isn't proved.
 
 The compiler checks that sectioning uses no clock, randomness or saved state, so the same readings
-and minimum give the same boundaries.
+and minimum give the same boundaries. These proofs begin with the readings in memory, and end with
+the sections in memory. Loading, saving and sending them is only tested, but for the checks below.
 
-**Checked at run time:** the database refuses to mark a survey as sectioned if its saved sections
-leave a gap, overlap or are too short. It also refuses a new minimum that leaves old sections on show,
-and any update of a reading. Arithmetic is guarded against overflow.
+**Also proved:**
+- A comparison's row covers just the part of its section for which both surveys' readings were
+  loaded. It has both means over that part, and their difference, which is zero if the readings are
+  the same. Finding the right sections and readings is only tested.
+- The check of a page's `next` passes it if the minimum is the one that it was issued under, and
+  refuses it otherwise. That the routes give it the right minimum, and so that their pages fit
+  together, is only tested.
 
-**Only tested:** which of two close turns is kept (against a slow model), the means and spreads,
-loading the right readings and minimum, comparisons, the sheet, who may do what, and uploads and jobs
-under retries, races and crashes. test/largest.py runs the largest survey through the built program.
+**Checked at run time,** by the database, whichever route, job or other program writes. It refuses:
+- to mark a survey as sectioned if its saved sections leave a gap, overlap or are too short
+- to change, delete or add to the sections of a sectioned survey, or to take a new minimum that leaves
+  them on show
+- to change or delete a reading, or to add one to a completed survey
+- to complete a survey that doesn't have exactly one reading for each ten metres
+- to delete, shorten or reopen a survey, or to change its route, truck, date or start.
+
+It doesn't check that a saved section's cuts, mean and spread agree with the readings. Whoever may
+alter the tables can turn these checks off.
+
+**Only tested:**
+- Which of two close turns is kept, against a slow model.
+- The sections and comparisons that are sent, for drawn pairs of surveys, starts, minimums and page
+  sizes. Pages that are read as the minimum changes. The sheet.
+- Uploads, against a model, and that every completed survey gets its sections, through retries, races
+  and crashes. That an `Idempotency-Key` begins one survey, even if its truck gets a new key.
+- Who may do what, and that nothing is saved once a key has been revoked or replaced, even by a
+  request that was on its way.
+- That a truck can't tell what another has measured, and that a truck's key and the admin's password
+  aren't logged or saved as they are.
+- The largest survey, which test/largest.py runs through the built program.
