@@ -1,6 +1,7 @@
 import keys { FakeKeys }
 import tasks
 import server/scenarios
+import server/test_db
 import ./scene {
   set_up, spans, try_begin, try_complete, try_send, try_set_minimum, upload, with_server,
 }
@@ -61,5 +62,16 @@ test "when two engineers set the minimum as a survey completes, its sections fol
       20 if replies[1..].all(reply => reply.end is not :status(200)) => "0-20 20-50 50-80"
       else => panic("a minimum that was acknowledged was lost")
     }
+  })
+}
+
+test "trying one minimum after another queues each survey once" {
+  with_server(() => {
+    (boss, truck) = set_up()
+    ids = List.filled_by(5, _ => upload(truck, "[1, 1, 5, 5, 5, 1, 1, 1]"))
+    for min_m in 21..=30 { expect try_set_minimum(boss, min_m).status() == 200 }
+
+    expect test_db.rows("select id from st_jobs").size <= ids.size
+    for id in ids { expect spans(boss, id) == "0-50 50-80" }
   })
 }
