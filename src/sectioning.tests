@@ -1,4 +1,5 @@
 import error
+import json
 import keys { FakeKeys }
 import tasks
 import server/scenarios { kill, start, wait }
@@ -132,5 +133,52 @@ test "trucks that upload one route at once each get their own sections" {
     roads = ["[1, 1, 5, 5, 5]", "[1, 1, 1, 5, 5]", "[2, 2, 2]"]
     ids = tasks.map_index(3, at => upload(trucks[at], roads[at]))
     expect ids.map(id => spans(boss, id)) == ["0-20 20-50", "0-30 30-50", "0-30"]
+  })
+}
+
+type Minimum = Int where 1 <= it <= 60
+type Step = upload | set_minimum(Minimum) | pause | crash
+type Steps = List<Step> where it.size <= 12
+
+// One job more is work for nothing, and one fewer leaves a survey without its sections for good.
+fn surveys_with_wrong_job_count() -> List<List<Text?>> {
+  test_db.rows("""
+    select survey.id, survey.status, count(job.id)
+    from survey left join st_jobs job on job.value = survey.id::text
+    group by survey.id having count(job.id) <> (survey.status = 'sectioning')::int
+    """)
+}
+
+test "after any steps, a survey has one job if it's waiting for its sections, and otherwise none" (
+  steps: Steps,
+) {
+  set_time_limit(5m)
+  road: List<Roughness> = [1, 1, 5, 5, 5, 1, 1, 1]
+  with_server(() => {
+    (boss, truck) = set_up()
+    var ids: List<Int> = [upload(truck, json.encode(road))], min_m: Minimum = 20
+    for step in steps {
+      match step {
+        :upload => ids.push(upload(truck, json.encode(road)))
+        :set_minimum(new_m) => {
+          expect scene.try_set_minimum(boss, new_m).status() == 200
+          min_m = new_m
+        }
+        :pause => wait(1s)
+        :crash => {
+          kill()
+          start([])
+        }
+      }
+
+      expect surveys_with_wrong_job_count() == []
+    }
+
+    for id in ids {
+      expect await_sections(boss, id).json_at("items")
+        == json.encode(sections.split(road, 0, min_m))
+    }
+
+    expect surveys_with_wrong_job_count() == []
   })
 }
