@@ -46,18 +46,19 @@ fn find_route(engineer: Engineer, edit tx: Tx, id: Int) -> Route {
 
 data Minimum is Json { min_section_m: MinLength }
 
-// Every completed survey is sectioned again, and shows no sections until then.
+// Every sectioned survey is sectioned again, and shows no sections until then. One that's waiting
+// already has a job, which goes by the new minimum.
 fn set_minimum(engineer: Engineer, edit tx: Tx, id: Int, new: Minimum) -> Route {
   route = error.found(tx.find_for_update<Route>(access.routes(engineer), id))
   if new.min_section_m == route.min_section_m { return route }
 
   changed = Route { ..route, min_section_m: new.min_section_m }
   tx.save(access.routes(engineer), route, changed)
-  completed = tx.all<Survey>("""
+  sectioned = tx.all<Survey>("""
     select * from {access.surveys(engineer)}
-    where route_id = {id} and status <> 'uploading' order by id
+    where route_id = {id} and status = 'sectioned' order by id
     """)
-  for survey in completed { _ = sectioning.request(edit tx, survey) }
+  for survey in sectioned { _ = sectioning.request(edit tx, survey) }
 
   changed
 }

@@ -16,13 +16,17 @@ Queue is jobs_sql.Queue<Text> {
   Value = Int
 }
 
-// The job is saved with the status, so no survey is left waiting without one.
+// The job is saved with the status, so a survey has one job for just as long as it's waiting.
 pub fn request(edit tx: Tx, survey: Survey) -> Survey {
+  require survey.status != :sectioning
+
   waiting = Survey { ..survey, status: :sectioning }
   tx.save(access.surveys_for_job(), survey, waiting)
-  Queue {}.add(edit tx, "{survey.route_id}", survey.id)
+  add_job(edit tx, survey)
   waiting
 }
+
+fn add_job(edit tx: Tx, survey: Survey) { Queue {}.add(edit tx, "{survey.route_id}", survey.id) }
 
 pub fn run() {
   // A large survey takes much memory and a connection, so only a few are worked on at once.
@@ -51,9 +55,11 @@ fn work_out(survey_id: Int) -> Outcome {
 fn save(_: Text, edit tx: Tx, survey_id: Int, outcome: Outcome) {
   survey = row.required(tx.find_for_update<Survey>(access.surveys_for_job(), survey_id))
 
-  // Each change of the minimum adds a job. So either another job has saved these same sections, or
-  // they're out of date and a later job will save the right ones.
-  if survey.status == :sectioned or minimum_of(edit tx, survey) != outcome.min_m { return }
+  // An earlier build may have left a survey more than one job.
+  if survey.status == :sectioned { return }
+
+  // If the minimum has changed meanwhile, another job takes this one's place.
+  if minimum_of(edit tx, survey) != outcome.min_m { return add_job(edit tx, survey) }
 
   tx.execute("delete from {access.sections_for_job()} where survey_id = {survey_id}")
   _ = tx.insert_all(access.sections_for_job().under_parent(survey_id), outcome.sections)

@@ -2,7 +2,7 @@ import error
 import json
 import keys { FakeKeys }
 import tasks
-import server/scenarios { kill, start, wait }
+import server/scenarios { becomes_true, kill, start, wait }
 import server/test_db
 import ./scene {
   await_sections, set_up, spans, try_begin, try_complete, try_send, upload, with_server,
@@ -84,12 +84,32 @@ test "sections that were worked out for an earlier minimum aren't saved" {
       expect scene.try_set_minimum(boss, 30).status() == 200
       kill()  // so that the new job doesn't get there first
       expect test_db.rows("select status from survey") == [[some("sectioning")]]
-      db.transaction(tx => save("1", edit tx, id, stale))
+
+      // The stale job is the survey's only one, and the queue removes it as it saves.
+      db.transaction(tx => {
+        Queue {}.remove_for(edit tx, "1")
+        save("1", edit tx, id, stale)
+      })
+
       expect test_db.rows("select status from survey") == [[some("sectioning")]]
     }
 
     start([])
     expect spans(boss, id) == "0-40"
+  })
+}
+
+test "a spare job leaves a sectioned survey as it is" {
+  with_server(() => {
+    (boss, truck) = set_up()
+    id = upload(truck, "[1, 1, 5, 5]")
+    before = await_sections(boss, id).body
+    with db.Pool = db.new_pool(), db.Db = test_db.of_scene() {
+      db.transaction(tx => Queue {}.add(edit tx, "1", id))
+    }
+
+    expect becomes_true(1m, () => test_db.rows("select id from st_jobs").is_empty())
+    expect boss.get("/surveys/{id}/sections").body == before
   })
 }
 
