@@ -1,11 +1,14 @@
 #!/usr/bin/env python3
 """Runs the largest survey through the built program, and checks what comes back."""
+import concurrent.futures
+import contextlib
 import csv
 import io
 import json
 import os
 import random
 import subprocess
+import threading
 import time
 import urllib.error
 import urllib.request
@@ -49,6 +52,12 @@ def is_up():
         return False
 
 
+def add_truck(admin, name):
+    """Returns its key."""
+    truck_id = ok("POST", "/trucks", admin, {"name": name})["id"]
+    return ok("POST", f"/trucks/{truck_id}/key", admin, {"password": PASSWORD})["key"]
+
+
 def upload(truck, route, thousandths):
     survey = ok("POST", "/uploads", truck, {"route_id": route, "surveyed_on": "2026-06-01"})["id"]
     path = f"/uploads/{survey}/readings"
@@ -60,6 +69,30 @@ def upload(truck, route, thousandths):
     assert status == 409 and "survey_too_long" in text, text
     ok("POST", f"/uploads/{survey}/complete", truck, {"end_m": 10 * READINGS})
     return survey
+
+
+@contextlib.contextmanager
+def patrolling(truck, route):
+    """Meanwhile a truck sends a reading five times a second, and each has to be accepted."""
+    survey = ok("POST", "/uploads", truck, {"route_id": route, "surveyed_on": "2026-06-01"})["id"]
+    parked = threading.Event()
+
+    def drive():
+        end_m, longest = 0, 0
+        while not parked.wait(0.2):
+            began = time.monotonic()
+            batch = {"from_m": end_m, "readings": [1]}
+            end_m = ok("POST", f"/uploads/{survey}/readings", truck, batch)["end_m"]
+            longest = max(longest, time.monotonic() - began)
+        print(f"the patrol's longest wait: {longest:.1f} s")
+
+    with concurrent.futures.ThreadPoolExecutor() as pool:
+        patrol = pool.submit(drive)
+        try:
+            yield
+        finally:
+            parked.set()
+        patrol.result()
 
 
 def checked_sheet(admin, survey, thousandths, min_m):
@@ -82,14 +115,16 @@ def checked_sheet(admin, survey, thousandths, min_m):
 def check():
     wait_for("startup", is_up)
     admin = ok("POST", "/login", body={"name": "admin", "password": PASSWORD})["token"]
-    truck_id = ok("POST", "/trucks", admin, {"name": "north"})["id"]
-    truck = ok("POST", f"/trucks/{truck_id}/key", admin, {"password": PASSWORD})["key"]
+    truck = add_truck(admin, "north")
 
     # The longest name and a section for each reading make the largest sheet.
     route = ok("POST", "/routes", admin, {"name": "\U0001f6e3" * 200, "min_section_m": 10})["id"]
     zigzag = [9_999_999 if at % 2 else 1 for at in range(READINGS)]
-    first = upload(truck, route, zigzag)
-    assert len(checked_sheet(admin, first, zigzag, 10)) == READINGS
+
+    # They take seconds to save, and the rest of the fleet doesn't stop for that.
+    with patrolling(add_truck(admin, "south"), route):
+        first = upload(truck, route, zigzag)
+        assert len(checked_sheet(admin, first, zigzag, 10)) == READINGS
     assert len(ok("GET", f"/surveys/{first}/sections", admin)["items"]) == 1000
 
     # A noisy road that changes every 5 km is cut just there.
