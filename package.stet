@@ -9,6 +9,7 @@ limits src/main.stet
   only src/access may use server/tables
   only src/sectioning may use src/access.routes_for_job, src/access.surveys_for_job
   only src/sectioning may use src/access.readings_for_job, src/access.sections_for_job
+  only src/sectioning may use src/access.lock_route_for_job
   nobody may use db.unchecked
 
   // It would let a write be saved after its key or its session has ended.

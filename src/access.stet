@@ -118,6 +118,11 @@ pub fn sections(_: Engineer) -> sql.Rows<Sections> {
 pub fn routes_for_job() -> sql.Rows<Routes> { Routes.rows().read_only() }
 pub fn surveys_for_job() -> sql.Writable<Surveys, sql.Everyone> { Surveys.rows() }
 
+// This lock doesn't keep trucks from adding surveys to the route, as `for update` would.
+pub fn lock_route_for_job(edit tx: Tx, id: Int) {
+  _ = tx.one<Int>("select id from {Routes.rows()} where id = {id} for no key update")
+}
+
 pub fn readings_for_job() -> sql.Rows<Readings> {
   Readings.under(Surveys.rows().as_parents()).readable()
 }

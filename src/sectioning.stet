@@ -53,6 +53,10 @@ fn work_out(survey_id: Int) -> Outcome {
 }
 
 fn save(_: Text, edit tx: Tx, survey_id: Int, outcome: Outcome) {
+  // A change of the minimum locks the route too. So it's either seen below, or comes afterward and
+  // finds the survey sectioned.
+  route_id = row.required(tx.find<Survey>(access.surveys_for_job(), survey_id)).route_id
+  access.lock_route_for_job(edit tx, route_id)
   survey = row.required(tx.find_for_update<Survey>(access.surveys_for_job(), survey_id))
 
   // An earlier build may have left a survey more than one job.
