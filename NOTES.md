@@ -8,8 +8,16 @@
 - **Should sections that are alike be merged, or a step on one side of the mean be cut?** Neither is
   done, since the spec cuts just where the running sum changes direction. So noise about the route's
   mean gives many sections of near the minimum length, and a step from rough to rougher gives no cut.
-- **Does "signs its uploads" ask for a signature of the body?** It's taken to mean that each truck
-  sends a key of its own, and that each survey records its truck. The body isn't signed.
+- **Is a level stretch of the running sum a direction of its own?** It isn't, so readings that equal
+  the mean stay with the section before. Equal stretches at 1, 3 and 5 give two sections, the first
+  with a mean of 2. Cutting at both ends of a level stretch would give three.
+- **Should one admin be able to remove another?** None can: that gets 403 `outranked`, as does
+  removing oneself. So an admin who leaves keeps their access unless they hand over their password.
+  Starting with another ADMIN_NAME adds an admin, and leaves the first. The alternative is a higher
+  role, for whoever runs the server.
+- **Should there be a limit on what one truck stores?** There's none on its count of surveys, and
+  nothing is deleted, not even an upload that's abandoned. So a faulty truck or a stolen key can fill
+  the disk until the key is revoked. A quota needs the most that a real truck sends in a day.
 
 ## Rules that must always hold
 1. A survey's sections cover the surveyed route exactly, end to end, with no gaps or overlaps. That
@@ -21,7 +29,7 @@
 5. Sectioning the same readings twice gives the same boundaries.
 6. Only the truck that began a survey can add to it, and only while its key is good.
 7. A reading that was accepted is never lost, changed or counted twice, and every completed survey
-   gets its sections.
+   gets its sections, even while other trucks are uploading.
 8. A survey's sections change only by being worked out again from its readings.
 9. A truck can't see what another has measured. Surveys are numbered in one sequence, so it can tell
    how many there are.
@@ -34,17 +42,19 @@
 - A reading is from 0 to 10,000, with at most three decimal places. One with more is refused, and not
   rounded. The service doesn't know the unit, so all trucks have to use the same one.
 - The route's mean is that of the one survey's readings.
-- Readings that equal the mean don't change the sum's direction, so they stay with the section before.
 - The minimum length belongs to the route, and is any whole number of metres from 1. After it
-  changes, a survey's sections get 409 until they've been worked out again.
+  changes, a survey's sections get 409 until they've been worked out again. A survey is queued once,
+  however often the minimum changes while it waits.
 - A page of sections, or of a comparison, gets 409 `sections_changed` if the minimum isn't the one
-  that the page before it was read under. The reader then begins again from the first page.
+  that the page before it was read under. The reader then begins again from the first page. A
+  `next` doesn't name its survey, so one from another survey's pages isn't refused.
 - The spread is the population's standard deviation. It and the mean are rounded to three places,
   with a half rounded up. A comparison's change is the difference of the two rounded means.
 - A batch can't leave a gap. It may repeat road that was sent before only with the same readings.
 - A survey can't be completed with no readings, or at another end than its readings'. Afterward it
   takes no new ones. Surveys aren't edited or deleted, so to correct one, upload another.
 - Any truck may survey any route, and a survey's date is whatever its truck says.
+- A truck signs an upload by sending its key, and the survey records the truck. The body isn't signed.
 - A truck has one key at a time. With a new key it can go on with the surveys that it began.
 - The `Idempotency-Key` that begins a survey belongs to the truck, whichever key it then has, and is
   remembered for a day. Another request under it in that time gets 409.

@@ -46,7 +46,7 @@ If a page of sections or of a comparison gets 409 `sections_changed`, begin agai
 | | `GET /surveys/:id/sections`, `GET /surveys/:id/sections.csv` | Each section's start, end, mean and standard deviation |
 | | `GET /surveys/:id/comparison/:baseline_id` | Both surveys' means over each of the first one's sections, and the change |
 | | `GET /trucks` | Lists the trucks |
-| Admin | `POST /engineers` `{name, password}`, `GET /engineers`, `DELETE /engineers/:id` | Manages engineers. An admin is an engineer too |
+| Admin | `POST /engineers` `{name, password}`, `GET /engineers`, `DELETE /engineers/:id` | Manages engineers. An admin is an engineer too, but can't be removed |
 | | `POST /trucks` `{name}` | Adds a truck |
 | | `POST /trucks/:id/key` `{password}`, `DELETE /trucks/:id/key` | Replaces or revokes its `key`, which is shown once. The password is the admin's |
 | Truck | `POST /uploads` `{route_id, surveyed_on, start_m}` | Begins a survey. Send an `Idempotency-Key` header so that a retry within a day doesn't begin another |
@@ -94,8 +94,11 @@ alter the tables can turn these checks off.
   sizes. Pages that are read as the minimum changes. The sheet.
 - Uploads, against a model, and that every completed survey gets its sections, through retries, races
   and crashes. That an `Idempotency-Key` begins one survey, even if its truck gets a new key.
+- That a waiting survey has just one job, and that a slow write isn't undone by another and doesn't
+  hold up another truck.
 - Who may do what, and that nothing is saved once a key has been revoked or replaced, even by a
   request that was on its way.
 - That a truck can't tell what another has measured, and that a truck's key and the admin's password
   aren't logged or saved as they are.
-- The largest survey, which test/largest.py runs through the built program.
+- The largest survey, which test/largest.py runs through the built program while another truck is
+  uploading.
