@@ -1,7 +1,9 @@
 import keys { FakeKeys }
+import tasks
 import server/access_test { Customer }
 import server/request_search
-import server/scenarios { anonymous }
+import server/scenarios { anonymous, checkpoint, kill, start, wait }
+import server/test_db
 import server/two_worlds
 import ./scene { admin, try_add_route, try_log_in, with_server }
 
@@ -18,6 +20,30 @@ test "adding a route takes a login, a new name and a minimum length" {
     expect try_add_route(boss, "A1", 200).status() == 409
     expect try_add_route(boss, "A2", 0).status() == 400
     expect try_add_route(boss, "", 100).status() == 400
+  })
+}
+
+test "the server starts though it loses its connection as it looks for the admin" {
+  with_server(() => {
+    kill()
+    since = checkpoint()
+    (_, _) = tasks.all(
+      () => with db.Pool = db.new_pool(), db.Db = test_db.of_scene() {
+        db.transaction_no_retry(tx => {
+          tx.execute("lock table st_member")
+          _ = tx.one<Int>("select 1")
+          wait(2s)
+          expect tx.all<Bool>("select pg_terminate_backend(pid) from pg_locks where not granted")
+            == [true]
+        })
+      },
+      () => {
+        wait(100ms)
+        start([])
+      },
+    )
+    expect since.exit_codes() == []
+    expect try_add_route(admin(), "A1", 100).status() == 201
   })
 }
 
