@@ -1,6 +1,7 @@
 // Splits surveyed roads into sections of like roughness. Any number of copies can share the
 // database. NOTES.md lists the rules that must always hold, and README.md says what checks each.
 
+import backoff
 import cores
 import settings
 import system
@@ -46,7 +47,11 @@ fn main() {
 
   session.bearer_only()
   with Db = opened, session.Sessions = session_sql.in_db() {
-    members.add_admin_from_env("ADMIN_NAME", "ADMIN_PASSWORD", access.accounts, access.admin_role)
+    // Each name is added only once, so this is safe to repeat if the connection is lost.
+    backoff.retry_any_failure(() => {
+      members.add_admin_from_env("ADMIN_NAME", "ADMIN_PASSWORD", access.accounts, access.admin_role)
+    })
+
     cores.each(config.core_count(port), _ => {
       http.serve(host, port, http_config, access.sign_in, http.json_errors, add_routes)
     })
