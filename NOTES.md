@@ -1,23 +1,10 @@
 # Notes
 
 ## Open questions
-- **Which cut gives way when two turns are closer than the minimum length?** The spec doesn't say.
-  The sharper turn is kept: the one where the road differs most between one minimum length before
-  it and one after it. Of two that are equally sharp, the earlier is kept. Taking turns in road order
-  instead would let a blip push aside the real change just after it.
-- **Should sections that are alike be merged, or a step on one side of the mean be cut?** Neither is
-  done, since the spec cuts just where the running sum changes direction. So noise about the route's
-  mean gives many sections of near the minimum length, and a step from rough to rougher gives no cut.
-- **Is a level stretch of the running sum a direction of its own?** It isn't, so readings that equal
-  the mean stay with the section before. Equal stretches at 1, 3 and 5 give two sections, the first
-  with a mean of 2. Cutting at both ends of a level stretch would give three.
 - **Should one admin be able to remove another?** None can: that gets 403 `outranked`, as does
   removing oneself. So an admin who leaves keeps their access unless they hand over their password.
   Starting with another ADMIN_NAME adds an admin, and leaves the first. The alternative is a higher
   role, for whoever runs the server.
-- **Should there be a limit on what one truck stores?** There's none on its count of surveys, and
-  nothing is deleted, not even an upload that's abandoned. So a faulty truck or a stolen key can fill
-  the disk until the key is revoked. A quota needs the most that a real truck sends in a day.
 
 ## Rules that must always hold
 1. A survey's sections cover the surveyed route exactly, end to end, with no gaps or overlaps. That
@@ -42,6 +29,12 @@
 - A reading is from 0 to 10,000, with at most three decimal places. One with more is refused, and not
   rounded. The service doesn't know the unit, so all trucks have to use the same one.
 - The route's mean is that of the one survey's readings.
+- Of two turns that are closer than the minimum length, the sharper is kept: the one where the road
+  differs most between one minimum length before it and one after it. Of two that are equally sharp,
+  the earlier is kept.
+- Readings that equal the mean stay with the section before. Sections that are alike aren't merged,
+  and a step on one side of the mean isn't cut.
+- The database needn't check a section's mean against the readings.
 - The minimum length belongs to the route, and is any whole number of metres from 1. After it
   changes, a survey's sections get 409 until they've been worked out again. A survey is queued once,
   however often the minimum changes while it waits.
@@ -55,6 +48,7 @@
   takes no new ones. Surveys aren't edited or deleted, so to correct one, upload another.
 - Any truck may survey any route, and a survey's date is whatever its truck says.
 - A truck signs an upload by sending its key, and the survey records the truck. The body isn't signed.
+- There's no limit on what one truck stores.
 - A truck has one key at a time. With a new key it can go on with the surveys that it began.
 - The `Idempotency-Key` that begins a survey belongs to the truck, whichever key it then has, and is
   remembered for a day. Another request under it in that time gets 409.

@@ -54,6 +54,17 @@ If a page of sections or of a comparison gets 409 `sections_changed`, begin agai
 | | `POST /uploads/:id/complete` `{end_m}` | Ends the upload, and starts the sectioning. It's safe to repeat |
 | | `GET /uploads/:id`, `GET /whoami` | Says how far an upload has got, or whose the key is |
 
+## Limits
+The method cuts only where the running sum changes direction, which is where the readings cross the
+survey's mean. So:
+- A step on one side of the mean, such as from rough to rougher, isn't cut.
+- Sections that are alike aren't merged. Noise about the mean gives many of near the minimum length.
+- Readings that equal the mean stay with the section before. Equal stretches at 1, 3 and 5 give two
+  sections, the first with a mean of 2.
+
+There's no limit on what a truck stores, and nothing is deleted, not even an upload that's
+abandoned. If a faulty truck or a stolen key is filling the disk, the remedy is to revoke its key.
+
 ## What's proved, and what's tested
 **Proved,** of the sections that are worked out from any survey's readings and any minimum length:
 - They cover the survey from end to end, with no gaps or overlaps, and each has whole readings.
