@@ -9,17 +9,26 @@ import ./main as server
 
 pub const admin_password: Str = "the admin's password for tests"
 
-pub fn with_server(scene: fn()) {
-  settings: List<Text> = ["ADMIN_NAME=admin", "ADMIN_PASSWORD={admin_password}"]
+pub fn with_server(scene: fn()) { with_first_admin("admin", scene) }
+
+pub fn with_first_admin(name: Str, scene: fn()) {
+  settings: List<Text> = ["ADMIN_NAME={name}", "ADMIN_PASSWORD={admin_password}"]
   test_db.run(server.main, database.Migrations.steps, settings: settings, scene)
 }
+
+// Starts the server again, with the same ADMIN_PASSWORD.
+pub fn start_with(admin_name: Str) { scenarios.start(["ADMIN_NAME={admin_name}"]) }
 
 pub fn try_log_in(name: Str, password: Str) -> Reply {
   anonymous().post("/login", json.object().put("name", name).put("password", password).finish())
 }
 
-pub fn admin() -> TestClient {
-  as_user("admin").with_login(try_log_in("admin", admin_password))
+pub fn admin() -> TestClient { log_in_admin("admin").0 }
+
+// Returns their id too.
+pub fn log_in_admin(name: Str) -> (TestClient, Text) {
+  login = try_log_in(name, admin_password)
+  (as_user(name).with_login(login), login.text_at("id"))
 }
 
 pub fn try_add_route(engineer: TestClient, name: Str, min_section_m: Int) -> Reply {
@@ -29,11 +38,22 @@ pub fn try_add_route(engineer: TestClient, name: Str, min_section_m: Int) -> Rep
   )
 }
 
-pub fn add_engineer(name: Str) -> TestClient {
-  password = "{name}'s first password"
-  body = json.object().put("name", name).put("password", password).finish()
-  expect admin().post("/engineers", body).status() == 201
-  as_user(name).with_login(try_log_in(name, password))
+pub fn try_add_engineer(boss: TestClient, name: Str) -> Reply {
+  body = json.object().put("name", name).put("password", "{name}'s first password")
+  boss.post("/engineers", body.finish())
+}
+
+pub fn add_engineer(name: Str, boss: TestClient? = none) -> TestClient {
+  expect try_add_engineer(boss else admin(), name).status() == 201
+  as_user(name).with_login(try_log_in(name, "{name}'s first password"))
+}
+
+pub fn try_remove(caller: TestClient, id: Str) -> Reply { caller.delete("/engineers/{id}") }
+
+// The engineers and admins, in the order that they were added.
+pub fn names(boss: TestClient) -> List<Text> {
+  listed = boss.get("/engineers")
+  List.filled_by(listed.int_at("items.size"), at => listed.text_at("items.{at}.name"))
 }
 
 pub fn try_new_key(caller: TestClient, truck_id: Int, password: Str = admin_password) -> Reply {
