@@ -16,8 +16,8 @@ pub fn with_first_admin(name: Str, scene: fn()) {
   test_db.run(server.main, database.Migrations.steps, settings: settings, scene)
 }
 
-// Starts the server again, with the same ADMIN_PASSWORD.
-pub fn start_with(admin_name: Str) { scenarios.start(["ADMIN_NAME={admin_name}"]) }
+// Stops the server if it's running, and starts it.
+pub fn start_with(admin_name: Str) { scenarios.start(["ADMIN_NAME={admin_name}", "ADMIN_PASSWORD={admin_password}"]) }
 
 pub fn try_log_in(name: Str, password: Str) -> Reply {
   anonymous().post("/login", json.object().put("name", name).put("password", password).finish())
