@@ -1,10 +1,7 @@
 # Notes
 
 ## Open questions
-- **Should one admin be able to remove another?** None can: that gets 403 `outranked`, as does
-  removing oneself. So an admin who leaves keeps their access unless they hand over their password.
-  Starting with another ADMIN_NAME adds an admin, and leaves the first. The alternative is a higher
-  role, for whoever runs the server.
+None.
 
 ## Rules that must always hold
 1. A survey's sections cover the surveyed route exactly, end to end, with no gaps or overlaps. That
@@ -20,8 +17,14 @@
 8. A survey's sections change only by being worked out again from its readings.
 9. A truck can't see what another has measured. Surveys are numbered in one sequence, so it can tell
    how many there are.
+10. An admin can remove just those admins who were added before them, so no request can leave the
+    service without an admin.
 
 ## Other rules
+- An admin's `role` is a number from 1, and is higher for one who was added later. Those from before
+  admins had an order all have 1, so none of them can remove another. Two who are added by copies
+  that start at the same time get an order, which may be either.
+- Until they're removed, earlier admins can do all else that the latest can.
 - A reading stands for the ten metres that follow its position. A survey may cover any part of a
   route, and begins at a multiple of 10 m, up to 100,000 km. That's 0 if the truck doesn't say.
 - A survey has at most 200,000 readings (2,000 km). A name of a route or a truck is unique, and has

@@ -30,6 +30,18 @@ With the same ADMIN_PASSWORD in another shell, this takes one survey from a truc
 
 The sheet has two sections: 0 to 40 m with a mean of 1.500, and 40 to 70 m with a mean of 6.000.
 
+## Handing over to a new admin
+Do this when an admin leaves, or their password is lost or stolen.
+1. Start the server with a new ADMIN_NAME and ADMIN_PASSWORD. The name has to be one that no engineer
+   has, and that has never been an ADMIN_NAME. Starting with a name that was used before adds nobody,
+   brings nobody back, and changes no password.
+2. Log in as the new admin, and find the old one's `id` in `GET /engineers`.
+3. Send `DELETE /engineers/:id`. The old admin's sessions and password stop working at once.
+4. The trucks' keys that they made go on working, and **the old admin has seen those keys.** Unless
+   you still trust them, give each truck a new one with `POST /trucks/:id/key`.
+5. The engineers whom they added stay, and the old admin chose their first passwords. Remove any whom
+   you don't know, and have the others change theirs.
+
 ## The API
 Bodies are JSON. Send a session's token or a truck's key as a bearer token. A list is
 `{items, next}`, and takes `?limit=` and `?after=NEXT`, apart from the engineers, who come all at once.
@@ -46,7 +58,7 @@ If a page of sections or of a comparison gets 409 `sections_changed`, begin agai
 | | `GET /surveys/:id/sections`, `GET /surveys/:id/sections.csv` | Each section's start, end, mean and standard deviation |
 | | `GET /surveys/:id/comparison/:baseline_id` | Both surveys' means over each of the first one's sections, and the change |
 | | `GET /trucks` | Lists the trucks |
-| Admin | `POST /engineers` `{name, password}`, `GET /engineers`, `DELETE /engineers/:id` | Manages engineers. An admin is an engineer too, but can't be removed |
+| Admin | `POST /engineers` `{name, password}`, `GET /engineers`, `DELETE /engineers/:id` | Manages engineers. An admin is an engineer too, but only one who was added later can remove them. Other admins get 403 `outranked` |
 | | `POST /trucks` `{name}` | Adds a truck |
 | | `POST /trucks/:id/key` `{password}`, `DELETE /trucks/:id/key` | Replaces or revokes its `key`, which is shown once. The password is the admin's |
 | Truck | `POST /uploads` `{route_id, surveyed_on, start_m}` | Begins a survey. Send an `Idempotency-Key` header so that a retry within a day doesn't begin another |

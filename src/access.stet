@@ -15,7 +15,7 @@ import server/verbs
 
 pub const accounts = members_sql.Accounts {}
 
-// Everyone who logs in with a password is an engineer, and an admin is one with this role.
+// Everyone who logs in with a password is an engineer, and an admin has at least this role.
 pub const admin_role = 1
 
 pub type Engineer = SignedIn<Text>

@@ -1,10 +1,12 @@
-// An admin adds and removes engineers, who log in with a name and a password.
+// An admin adds and removes engineers, who log in with a name and a password. Whoever runs the
+// server adds the admins.
 import json { Json }
 import server/account { Password }
 import server/db { Tx }
 import server/http { Anyone, NoLimit, Request, Response }
 import server/members { Member }
 import server/members_sql
+import server/row
 import server/verbs { Verbs }
 import ./access { Admin, Engineer, accounts }
 
@@ -18,6 +20,13 @@ pub fn add_routes(edit router: http.Router<Text>) {
   router.write("POST /logout", log_out)
   router.read("GET /engineers", list_engineers)
   router.change("DELETE /engineers/:id", remove_engineer)
+}
+
+// A new admin's role is higher than any before it, even if two copies start at once. Each name is
+// added only once, so this is safe to repeat.
+pub fn add_admin_from_env() {
+  role = row.required(db.execute_one<Int>("select nextval('admin_role')"))
+  members.add_admin_from_env("ADMIN_NAME", "ADMIN_PASSWORD", accounts, role)
 }
 
 // The library slows down whoever guesses at passwords.
@@ -53,6 +62,7 @@ data Engineers is Json { items: List<Member> }
 
 fn list_engineers(_: Admin) -> Engineers { Engineers { items: members_sql.list().items } }
 
+// It takes a higher role than theirs, so the latest admin always stays.
 fn remove_engineer(admin: http.Staff<Text>, edit tx: Tx, id: Str) {
   members.remove_account(edit tx, id, members.as_staff(admin), accounts)
 }

@@ -182,5 +182,8 @@ pub Migrations is db.Schema {
           for each statement execute function refuse_statement()
         """,
     ).ignorable(),
+
+    // Each new admin's role. The admins from before this step all have the role 1.
+    db.step("create_admin_role", "create sequence admin_role start 2").ignorable(),
   ]
 }

@@ -8,7 +8,6 @@ import system
 import server/config
 import server/db { Db }
 import server/http
-import server/members
 import server/session
 import server/session_sql
 import ./access
@@ -47,10 +46,7 @@ fn main() {
 
   session.bearer_only()
   with Db = opened, session.Sessions = session_sql.in_db() {
-    // Each name is added only once, so this is safe to repeat if the connection is lost.
-    backoff.retry_any_failure(() => {
-      members.add_admin_from_env("ADMIN_NAME", "ADMIN_PASSWORD", access.accounts, access.admin_role)
-    })
+    backoff.retry_any_failure(accounts.add_admin_from_env)  // in case the connection is lost
 
     cores.each(config.core_count(port), _ => {
       http.serve(host, port, http_config, access.sign_in, http.json_errors, add_routes)

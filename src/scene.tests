@@ -17,7 +17,9 @@ pub fn with_first_admin(name: Str, scene: fn()) {
 }
 
 // Stops the server if it's running, and starts it.
-pub fn start_with(admin_name: Str) { scenarios.start(["ADMIN_NAME={admin_name}", "ADMIN_PASSWORD={admin_password}"]) }
+pub fn start_with(admin_name: Str) {
+  scenarios.start(["ADMIN_NAME={admin_name}", "ADMIN_PASSWORD={admin_password}"])
+}
 
 pub fn try_log_in(name: Str, password: Str) -> Reply {
   anonymous().post("/login", json.object().put("name", name).put("password", password).finish())
