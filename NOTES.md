@@ -19,6 +19,7 @@ None.
    how many there are.
 10. An admin can remove just those admins who were added before them, so no request can leave the
     service without an admin.
+11. Nothing that a removed admin asks for is saved after their removal, even if it was on its way.
 
 ## Other rules
 - An admin's `role` is a number from 1, and is higher for one who was added later. Those from before

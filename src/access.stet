@@ -71,6 +71,11 @@ pub Trucks is row_ids.Table {
 pub fn trucks(_: Engineer) -> sql.Rows<Trucks> { Trucks.rows().read_only() }
 pub fn trucks_for_admin(_: Admin) -> sql.Writable<Trucks, sql.Everyone> { Trucks.rows() }
 
+pub type Additions {}
+Additions is tables.Shared { name = "addition" }
+
+pub fn additions(_: Admin) -> sql.Writable<Additions, sql.Everyone> { Additions.rows() }
+
 pub type Surveys {}
 
 Surveys is tables.Shared {

@@ -1,5 +1,6 @@
 // An admin adds and removes engineers, who log in with a name and a password. Whoever runs the
 // server adds the admins.
+import error
 import json { Json }
 import server/account { Password }
 import server/db { Tx }
@@ -52,10 +53,22 @@ fn change_password(engineer: Engineer, request: Request, sent: Passwords) -> Res
   )
 }
 
-fn add_engineer(_: Admin, request: Request) -> Response {
-  members.sign_up(request, members.login_in(request, "name"), accounts, (_, member) => {
+fn add_engineer(admin: Admin, request: Request) -> Response {
+  members.sign_up(request, members.login_in(request, "name"), accounts, (tx, member) => {
+    record_addition(edit tx, admin, member.id)
     member.to_member().to_response(201)
   })
+}
+
+// The library holds the caller's account through every write but a sign-up. There this row's
+// foreign key does: the admin's removal either waits for the transaction, or makes it fail.
+fn record_addition(edit tx: Tx, admin: Admin, engineer_id: Str) {
+  tx.savepoint(same => same.execute("""
+    insert into {access.additions(admin)} (admin_id, engineer_id)
+    values ({admin.caller.id}, {engineer_id})
+    """)) catch error.Error { cause: :foreign_key(_), .. } {
+    fail error.new(401, "Your account has been removed.", code: "removed")
+  }
 }
 
 data Engineers is Json { items: List<Member> }

@@ -185,5 +185,16 @@ pub Migrations is db.Schema {
 
     // Each new admin's role. The admins from before this step all have the role 1.
     db.step("create_admin_role", "create sequence admin_role start 2").ignorable(),
+
+    // Which admin added which engineer. It's here for its foreign key, which lets only an admin who
+    // hasn't been removed add one.
+    db.step(
+      "create_addition",
+      """
+        create table addition (
+          admin_id text not null references st_member on delete cascade,
+          engineer_id text primary key references st_member on delete cascade)
+        """,
+    ).ignorable(),
   ]
 }
