@@ -195,3 +195,25 @@ test "however a write races its admin's removal, nothing is saved after that" {
     agency.check(write, reply, before, when_removed)
   })
 }
+
+test "no write is saved if its admin is removed while its body is on its way" {
+  set_time_limit(5m)
+  write = each(Write.all.filter(write => not write.route.starts_with("DELETE")))
+
+  // After a very slow body the library itself notices, and has the client try again.
+  (span, status) = each((1s, 401), (10s, 503))
+  with_first_admin("ann", () => {
+    agency = Agency()
+    before = saved()
+    slow = Agency { ..agency, ann: agency.ann.with_slow_body(span) }
+    (reply, _) = tasks.all(
+      () => slow.ask_for(write),
+      () => {
+        wait(span / 2)
+        agency.remove_ann()
+      },
+    )
+    expect reply.status() == status and agency.ask_for(write).status() == 401
+    expect saved() == before
+  })
+}
