@@ -196,5 +196,10 @@ pub Migrations is db.Schema {
           engineer_id text primary key references st_member on delete cascade)
         """,
     ).ignorable(),
+    db_rules.on_delete(
+      "later_admin_stays",
+      "st_member",
+      "old.role = 0 or exists (select 1 from st_member where role > old.role)",
+    ).ignorable(),
   ]
 }

@@ -153,6 +153,16 @@ test "a survey isn't put on show while another program is taking one of its sect
   })
 }
 
+test "an admin is deleted only if a later one stays" {
+  with_server(() => {
+    _ = scene.add_engineer("eve")
+    scene.start_with("bob")
+    expect breaks("later_admin_stays", "delete from st_member where name = 'bob'")
+    expect breaks("later_admin_stays", "delete from st_member")
+    expect refusal("delete from st_member where name <> 'bob'") is none
+  })
+}
+
 test "a database from before these rules goes on with the surveys that it has" {
   steps = Migrations.steps[..14]
   rows: List<Sql> = [
