@@ -117,8 +117,9 @@ pub fn await_sections(engineer: TestClient, id: Int) -> Reply {
 }
 
 // Waits for a survey's sections, and returns them as in "0-20 20-50".
-pub fn spans(engineer: TestClient, id: Int) -> Text {
-  page = await_sections(engineer, id)
+pub fn spans(engineer: TestClient, id: Int) -> Text { spans_in(await_sections(engineer, id)) }
+
+pub fn spans_in(page: Reply) -> Text {
   List
     .filled_by(page.int_at("items.size"), at => {
       "{page.int_at("items.{at}.start_m")}-{page.int_at("items.{at}.end_m")}"
