@@ -52,3 +52,72 @@ test "a next from a comparison works only on that survey with that baseline" {
       == `{"start_m":20,"end_m":40,"mean":5.000,"baseline_mean":1.000,"change":4.000}`
   })
 }
+
+// Finds each path that has a second page, with its `next`, including on routes that are added
+// later.
+fn every_list(boss: TestClient, last_id: Int) -> Map<Text, Text> {
+  var lists = Map<Text, Text>()
+  for (method, pattern) in scenarios.served_routes() {
+    if method != "GET" { continue }
+    for id in 1..=last_id {
+      for baseline_id in 1..=last_id {
+        path = pattern.replace(":id", "{id}").replace(":baseline_id", "{baseline_id}")
+        first = boss.get("{path}?limit=1")
+        if first.body.contains(`"next":"`) { lists[path] = first.text_at("next") }
+        if not pattern.contains(":baseline_id") { break }
+      }
+    }
+  }
+
+  lists
+}
+
+test "every list takes its own next, and no other list's" {
+  set_time_limit(5m)
+  other_min_m = each(20, 30)
+  with_server(() => {
+    (boss, truck) = scene.set_up()
+    add_surveys(boss, truck)
+    _ = scene.add_truck(boss, "south")
+    _ = scene.try_add_route(boss, "A2", other_min_m)
+    for _ in 4..=5 {
+      _ = scene.await_sections(boss, upload(truck, "[1, 1, 1, 5, 5, 5]", 2))
+    }
+
+    // The routes, the trucks, each route's surveys, and its surveys' sections and comparisons.
+    lists = every_list(boss, 5)
+    expect lists.size == 1 + 1 + 2 + (3 + 9) + (2 + 4)
+    for from, next in lists {
+      taken_by = lists.keys().filter(path => boss.get("{path}?after={next}").status() != 400)
+      expect taken_by == [from] and boss.get("{from}?after={next}").status() == 200
+    }
+  })
+}
+
+test "what's missing or isn't ready says so, whichever next it's sent" {
+  with_server(() => {
+    (boss, truck) = scene.set_up()
+    add_surveys(boss, truck)
+    unfinished = scene.try_begin(truck, 1).int_at("id")
+    next = boss.get("/surveys/1/sections?limit=1").text_at("next")
+    for path in [
+      "/surveys/9/sections", "/surveys/9/comparison/1", "/surveys/1/comparison/9",
+      "/routes/9/surveys",
+    ] {
+      expect boss.get("{path}?after={next}").status() == 404
+    }
+
+    for (path, code) in [
+      ("{unfinished}/sections", "not_sectioned"),
+      ("{unfinished}/comparison/1", "not_sectioned"),
+      ("1/comparison/{unfinished}", "not_complete"),
+    ] {
+      refused = boss.get("/surveys/{path}?after={next}")
+      expect refused.status() == 409 and refused.text_at("code") == code
+    }
+
+    // A comparison that has no rows refuses it too.
+    apart = upload(truck, "[1]", start_m: 500)
+    expect boss.get("/surveys/1/comparison/{apart}?after={next}").status() == 400
+  })
+}
