@@ -20,6 +20,8 @@ None.
 10. An admin can remove just those admins who were added before them, so no request can leave the
     service without an admin.
 11. Nothing that a removed admin asks for is saved after their removal, even if it was on its way.
+12. Pages that I reach by following `next`, and that all get 200, are of one list and fit together,
+    with nothing skipped or repeated.
 
 ## Other rules
 - An admin's `role` is a number from 1, and is higher for one who was added later. Those from before
@@ -43,8 +45,11 @@ None.
   changes, a survey's sections get 409 until they've been worked out again. A survey is queued once,
   however often the minimum changes while it waits.
 - A page of sections, or of a comparison, gets 409 `sections_changed` if the minimum isn't the one
-  that the page before it was read under. The reader then begins again from the first page. A
-  `next` doesn't name its survey, so one from another survey's pages isn't refused.
+  that the page before it was read under. The reader then begins again from the first page.
+- A `next` works only on the list that it came from: the routes, the trucks, one route's surveys, one
+  survey's sections, or the comparison of one survey with one baseline. Any other list gives 400,
+  whatever the minimums are, but a 404 or a 409 for what's missing or isn't ready comes first. A
+  `next` from a build before this rule gets 400 too. `limit` may differ from page to page.
 - The spread is the population's standard deviation. It and the mean are rounded to three places,
   with a half rounded up. A comparison's change is the difference of the two rounded means.
 - A batch can't leave a gap. It may repeat road that was sent before only with the same readings.

@@ -45,6 +45,7 @@ Do this when an admin leaves, or their password is lost or stolen.
 ## The API
 Bodies are JSON. Send a session's token or a truck's key as a bearer token. A list is
 `{items, next}`, and takes `?limit=` and `?after=NEXT`, apart from the engineers, who come all at once.
+A `next` works only on the list that it came from, and gets 400 on any other.
 If a page of sections or of a comparison gets 409 `sections_changed`, begin again from the first.
 
 | Who | Request | What it does |
@@ -96,9 +97,9 @@ the sections in memory. Loading, saving and sending them is only tested, but for
 - A comparison's row covers just the part of its section for which both surveys' readings were
   loaded. It has both means over that part, and their difference, which is zero if the readings are
   the same. Finding the right sections and readings is only tested.
-- The check of a page's `next` passes it if the minimum is the one that it was issued under, and
-  refuses it otherwise. That the routes give it the right minimum, and so that their pages fit
-  together, is only tested.
+- The check of a page's `next` passes it on the list that it was issued for, under the same minimum.
+  It refuses it with 400 on any other list, and with 409 on its own under another minimum. That the
+  routes give it the right list and minimum, and so that their pages fit together, is only tested.
 
 **Checked at run time,** by the database, whichever route, job or other program writes. It refuses:
 - to mark a survey as sectioned if its saved sections leave a gap, overlap or are too short

@@ -12,5 +12,8 @@ limits src/main.stet
   only src/sectioning may use src/access.lock_route_for_job
   nobody may use db.unchecked
 
+  // One file reads a page's `after`, and checks that it's from the same list.
+  only src/cursors may use owned.Wanted.page
+
   // It would let a write be saved after its key or its session has ended.
   nobody may use db.skip_caller_check

@@ -1,18 +1,56 @@
-// Ties each page of a survey's sections to the pages before it. A survey's readings never change,
-// so its sections differ only if the minimum length does, and a cursor says which that was.
+// Ties each page of a list to the pages before it. A cursor says which list it's from. A survey's
+// readings never change, so its sections differ only if the minimum length does, and a cursor from
+// those says which that was too.
 import error
+import server/db { Page, PageRequest }
+import server/owned
 import ./units { MinLength }
 
-// Returns the `next` that a client is given, from the database's own.
-pub fn issue(min_m: MinLength, place: Str) -> Text { "{min_m}.{place}" }
+pub type Listing =
+  | routes
+  | trucks
+  | surveys(route_id: Int)
+  | sections(survey_id: Int)
+  | comparison(survey_id: Int, baseline_id: Int)
 
-// Returns the database's cursor, if the sections are still those that the last page came from.
-pub fn resume(after: Str, min_m: MinLength) -> Text {
-  (prefix, rest) = after.cut('.')
-  (some(issued_for), some(place)) =
-    (prefix.to_int(), rest) else fail error.bad_request("after must be the last page's next.")
+// Reads the page that a client asked for. min_m is none if the list doesn't depend on a minimum.
+pub fn page<T: Owned, most>(
+  listing: Listing,
+  min_m: MinLength?,
+  paging: owned.Wanted<most>,
+  read_page: fn(PageRequest) -> Page<T> fails error.Error,
+) -> Page<T> {
+  var wanted = paging.page()
+  if wanted.after is some(after) { wanted.after = resume(after, listing, min_m) }
 
-  if issued_for != min_m {
+  found = read_page(wanted)
+  Page { items: take found.items, next: found.next.map(place => issue(listing, min_m, place)) }
+}
+
+fn Listing.label(self) -> Text {
+  match self {
+    :routes => "routes"
+    :trucks => "trucks"
+    :surveys(route_id) => "surveys_{route_id}"
+    :sections(survey_id) => "sections_{survey_id}"
+    :comparison(survey_id, baseline_id) => "comparison_{survey_id}_{baseline_id}"
+  }
+}
+
+// Returns the `next` that a client is given, from the database's own. No minimum is 0, so that
+// stands for none.
+fn issue(listing: Listing, min_m: MinLength?, place: Str) -> Text {
+  "{listing.label()}.{min_m else 0}.{place}"
+}
+
+// Returns the database's cursor, if the list is still the one that the last page came from.
+fn resume(after: Str, listing: Listing, min_m: MinLength?) -> Text {
+  (label, some(tail)) = after.cut('.') else fail bad_cursor()
+  if label != listing.label() { fail bad_cursor() }
+
+  (prefix, some(place)) = tail.cut('.') else fail bad_cursor()
+  issued_under = prefix.to_int() else fail bad_cursor()
+  if issued_under != (min_m else 0) {
     fail error.conflict(
       "The minimum length has changed, so begin again from the first page.",
       code: "sections_changed",
@@ -22,13 +60,44 @@ pub fn resume(after: Str, min_m: MinLength) -> Text {
   place
 }
 
-// **Pages fit together.** A cursor is taken just when the minimum is the one that it was issued
-// for.
-pub proof fn resumes_only_under_its_minimum(issued_for: MinLength, place: Str, min_m: MinLength) {
-  claim resumed(issue(issued_for, place), min_m)
-    == if issued_for == min_m { some(place) } else { none }
+fn bad_cursor() -> error.Error { error.bad_request("after must be the last page's next.") }
+
+// **Pages fit together.** A cursor is taken just by the list that it was issued for, and under the
+// same minimum. Any other list refuses it with 400, whatever the minimums are.
+pub proof fn resumes_only_its_own_list(
+  issued_for: Listing,
+  issued_under: MinLength?,
+  place: Str,
+  listing: Listing,
+  min_m: MinLength?,
+) {
+  claim resumed(issue(issued_for, issued_under, place), listing, min_m)
+    == if issued_for != listing {
+      :refused(400)
+    } else if issued_under != min_m {
+      :refused(409)
+    } else {
+      :from(place)
+    }
+
+  labels_differ(issued_for, listing)
+  label_has_no_dot(issued_for)
 }
 
-fn resumed(after: Str, min_m: MinLength) -> Text? {
-  some(resume(after, min_m) catch _ { return none })
+proof fn labels_differ(a: Listing, b: Listing) { claim (a.label() == b.label()) == (a == b) }
+
+proof fn label_has_no_dot(listing: Listing) { claim not listing.label().has('.') }
+
+type Resumed = from(place: Text) | refused(status: Int)
+
+fn resumed(after: Str, listing: Listing, min_m: MinLength?) -> Resumed {
+  claim if after.cut('.').0 != listing.label() { result is :refused(400) }
+  claim if after.cut('.').0 == listing.label()
+      and after.cut('.').1 is some(tail)
+      and tail.cut('.').0.to_int() is some(n)
+      and tail.cut('.').1 is some(place) {
+    if n == (min_m else 0) { result == :from(place) } else { result is :refused(409) }
+  }
+
+  :from(resume(after, listing, min_m) catch e { return :refused(e.status) })
 }

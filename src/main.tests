@@ -47,6 +47,19 @@ test "the server starts though it loses its connection as it looks for the admin
   })
 }
 
+// Engineers see every route and truck, so the first two pages of those have to be of no customer's.
+// Their ids come before the sequences', which leaves the customers' ids as they'd be without them.
+fn with_spares(check: fn()) {
+  with_server(() => {
+    with db.Pool = db.new_pool(), db.Db = test_db.of_scene() {
+      _ = db.execute("insert into route values (-2, 'spare 1', 20), (-1, 'spare 2', 20)")
+      _ = db.execute("insert into truck values (-2, 'spare 1'), (-1, 'spare 2')")
+    }
+
+    check()
+  })
+}
+
 // Trucks are what the server keeps apart. Engineers see all of their surveys.
 fn set_up_truck(name: Str) -> Customer {
   (boss, engineer) = (admin(), scene.add_engineer(name))
@@ -54,11 +67,18 @@ fn set_up_truck(name: Str) -> Customer {
   route_id = try_add_route(engineer, name, 20).int_at("id")
   id = scene.upload(truck, "[1, 1, 5, 5]", route_id)
   _ = scene.await_sections(engineer, id)
-  for path in ["/surveys/{id}/sections", "/surveys/{id}/comparison/{id}"] {
-    _ = engineer.get("{path}?after={engineer.get("{path}?limit=1").text_at("next")}")
+  _ = scene.try_send(truck, scene.try_begin(truck, route_id).int_at("id"), 0, "[2, 3]")
+
+  for path in [
+    "/routes",
+    "/trucks",
+    "/routes/{route_id}/surveys",
+    "/surveys/{id}/sections",
+    "/surveys/{id}/comparison/{id}",
+  ] {
+    _ = engineer.get("{path}?limit=1&after={engineer.get("{path}?limit=1").text_at("next")}")
   }
 
-  _ = scene.try_send(truck, scene.try_begin(truck, route_id).int_at("id"), 0, "[2, 3]")
   Customer {
     people: [truck],
     staff: [boss, engineer],
@@ -70,12 +90,12 @@ fn set_up_truck(name: Str) -> Customer {
 // This finds each route by itself, including any that are added later.
 test "each route keeps trucks apart, and each role to its own work" {
   set_time_limit(5m)
-  access_test.run(with_server, set_up_truck, [:shared_input("POST /uploads", "route_id")])
+  access_test.run(with_spares, set_up_truck, [:shared_input("POST /uploads", "route_id")])
 }
 
 test "no request panics or breaks a rule of the database" (seed: request_search.Seed) {
   set_time_limit(5m)
-  request_search.run(with_server, seed, set_up_truck, requests: 250)
+  request_search.run(with_spares, seed, set_up_truck, requests: 250)
 }
 
 // A truck's own refusals tell it whether a batch agrees with what's stored, and where that ends.

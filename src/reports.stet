@@ -40,13 +40,14 @@ fn find_sectioned(engineer: Engineer, edit tx: Tx, id: Int) -> Survey {
 
 fn list_sections(engineer: Engineer, edit tx: Tx, id: Int, paging: Paging) -> Page<Section> {
   survey = find_sectioned(engineer, edit tx, id)
-  page_of_sections(engineer, edit tx, survey, access.sections(engineer), paging)
+  page_of_sections(engineer, edit tx, :sections(id), survey, access.sections(engineer), paging)
 }
 
 // Returns a page of those of the rows that are the survey's.
 fn page_of_sections(
   engineer: Engineer,
   edit tx: Tx,
+  listing: cursors.Listing,
   survey: Survey,
   rows: sql.Rows<access.Sections>,
   paging: Paging,
@@ -56,11 +57,8 @@ fn page_of_sections(
       "select min_section_m from {access.routes(engineer)} where id = {survey.route_id}"
     )
   )
-  var wanted = paging.page()
-  if wanted.after is some(after) { wanted.after = cursors.resume(after, min_m) }
-
-  page = tx.page<Section>(rows.where("survey_id = {survey.id}"), "start_m", wanted)
-  Page { items: page.items, next: page.next.map(place => cursors.issue(min_m, place)) }
+  own = rows.where("survey_id = {survey.id}")
+  cursors.page(listing, min_m, paging, wanted => tx.page<Section>(own, "start_m", wanted))
 }
 
 // A long sheet takes a while to write, so that's done off the core, with no connection held.
@@ -117,7 +115,8 @@ fn compare(
 
   overlapping =
     access.sections(engineer).where("end_m > {baseline.start_m} and start_m < {baseline.end_m}")
-  page = page_of_sections(engineer, edit tx, survey, overlapping, paging)
+  page =
+    page_of_sections(engineer, edit tx, :comparison(id, baseline_id), survey, overlapping, paging)
   if page.items.is_empty() { return Page { items: [], next: none } }
 
   start_m = max(page.items[0].start_m, baseline.start_m)

@@ -122,8 +122,15 @@ test "a page can't be asked for with part of a cursor" {
     _ = await_sections(boss, id)
     path = "/surveys/{id}/sections"
     next = boss.get("{path}?limit=1").text_at("next")
-    for after in ["20", "20.", "20.x", next.trim_prefix("20"), next.trim_prefix("20.")] {
+    for after in ["20", "20.", "20.x", "sections_{id}.20.x"] {
       expect boss.get("{path}?after={after}").status() == 400
+    }
+
+    // One of these is in the form that earlier builds sent.
+    for at in 1..next.size {
+      for part in [next[..at], next[at..]] {
+        expect boss.get("{path}?after={part}").status() == 400
+      }
     }
   })
 }

@@ -8,6 +8,7 @@ import server/owned
 import server/row_ids { Id }
 import server/verbs { Verbs }
 import ./access { Engineer, Routes }
+import ./cursors
 import ./sectioning
 import ./surveys { Survey }
 import ./units { MinLength }
@@ -37,7 +38,12 @@ fn add_route(engineer: Engineer, edit tx: Tx, new: NewRoute) -> Created<Route> {
 type Paging = owned.Wanted<100>
 
 fn list_routes(engineer: Engineer, paging: Paging) -> Page<Route> {
-  db.page<Route>(access.routes(engineer), "id", paging.page())
+  cursors.page(
+    :routes,
+    none,
+    paging,
+    wanted => db.page<Route>(access.routes(engineer), "id", wanted),
+  )
 }
 
 fn find_route(engineer: Engineer, edit tx: Tx, id: Int) -> Route {
@@ -66,5 +72,10 @@ fn set_minimum(engineer: Engineer, edit tx: Tx, id: Int, new: Minimum) -> Route 
 fn list_surveys(engineer: Engineer, edit tx: Tx, id: Int, paging: Paging) -> Page<Survey> {
   _ = find_route(engineer, edit tx, id)
   of_route = access.surveys(engineer).where("route_id = {id}")
-  tx.page<Survey>(of_route, "surveyed_on desc, id desc", paging.page())
+  cursors.page(
+    :surveys(id),
+    none,
+    paging,
+    wanted => tx.page<Survey>(of_route, "surveyed_on desc, id desc", wanted),
+  )
 }

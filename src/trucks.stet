@@ -13,6 +13,7 @@ import server/owned
 import server/row_ids { Id }
 import server/verbs { Verbs }
 import ./access { Admin, Device, Engineer, Trucks, accounts }
+import ./cursors
 
 pub fn add_routes(edit router: http.Router<Text>) {
   router.change("POST /trucks", add_truck)
@@ -36,7 +37,12 @@ fn add_truck(admin: Admin, edit tx: Tx, new: NewTruck) -> Created<TruckRow> {
 }
 
 fn list_trucks(engineer: Engineer, paging: owned.Wanted<100>) -> Page<TruckRow> {
-  db.page<TruckRow>(access.trucks(engineer), "id", paging.page())
+  cursors.page(
+    :trucks,
+    none,
+    paging,
+    wanted => db.page<TruckRow>(access.trucks(engineer), "id", wanted),
+  )
 }
 
 data Confirmation is Json { password: Password }
