@@ -107,7 +107,8 @@ the sections in memory. Loading, saving and sending them is only tested, but for
   them on show
 - to change or delete a reading, or to add one to a completed survey
 - to complete a survey that doesn't have exactly one reading for each ten metres
-- to delete, shorten or reopen a survey, or to change its route, truck, date or start.
+- to delete, shorten or reopen a survey, or to change its route, truck, date or start
+- to delete an admin, unless one who was added later stays.
 
 It doesn't check that a saved section's cuts, mean and spread agree with the readings. Whoever may
 alter the tables can turn these checks off.
@@ -122,6 +123,10 @@ alter the tables can turn these checks off.
   hold up another truck.
 - Who may do what, and that nothing is saved once a key has been revoked or replaced, even by a
   request that was on its way.
+- Which admin may remove which, against a model, from a new database and from an older one. That
+  nothing a removed admin asked for is saved afterward, for each kind of write. test/handover.py
+  races two copies of the built program.
+- That each list takes its own `next`, and no other list's.
 - That a truck can't tell what another has measured, and that a truck's key and the admin's password
   aren't logged or saved as they are.
 - The largest survey, which test/largest.py runs through the built program while another truck is

@@ -125,7 +125,12 @@ def check():
     with patrolling(add_truck(admin, "south"), route):
         first = upload(truck, route, zigzag)
         assert len(checked_sheet(admin, first, zigzag, 10)) == READINGS
-    assert len(ok("GET", f"/surveys/{first}/sections", admin)["items"]) == 1000
+    after = ""
+    for start in range(0, 10 * READINGS, 10_000):
+        page = ok("GET", f"/surveys/{first}/sections?after={after}", admin)
+        assert [row["start_m"] for row in page["items"]] == list(range(start, start + 10_000, 10))
+        after = page.get("next")
+    assert after is None
 
     # A noisy road that changes every 5 km is cut just there.
     ok("PATCH", f"/routes/{route}", admin, {"min_section_m": 500})

@@ -1,0 +1,81 @@
+#!/usr/bin/env python3
+"""Hands over between real copies of the server, where hashing a password takes real time."""
+import concurrent.futures
+import contextlib
+import json
+import os
+import subprocess
+import time
+import urllib.error
+import urllib.request
+
+PASSWORD = "the admin's password for tests"
+
+
+def call(port, method, path, token=None, body=None):
+    """Returns the reply's status and its JSON, if it has any."""
+    headers = {"content-type": "application/json"}
+    if token:
+        headers["authorization"] = f"Bearer {token}"
+    data = None if body is None else json.dumps(body).encode()
+    request = urllib.request.Request(f"http://127.0.0.1:{port}{path}", data, headers, method=method)
+    try:
+        with urllib.request.urlopen(request, timeout=90) as reply:
+            return reply.status, json.loads(reply.read() or "null")
+    except urllib.error.HTTPError as refusal:
+        return refusal.code, json.loads(refusal.read())
+
+
+class Admin:
+    """An admin, and the copy of the server that was started with their name."""
+
+    def __init__(self, name, port, running):
+        self.name, self.port = name, port
+        settings = {**os.environ, "PORT": str(port), "ADMIN_NAME": name, "ADMIN_PASSWORD": PASSWORD}
+        server = running.enter_context(subprocess.Popen([os.environ["PROGRAM"]], env=settings))
+        running.callback(server.terminate)
+
+    def log_in(self):
+        login, began = {"name": self.name, "password": PASSWORD}, time.monotonic()
+        while True:
+            try:
+                status, self.account = call(self.port, "POST", "/login", body=login)
+                break
+            except OSError:
+                assert time.monotonic() - began < 120, "gave up waiting for startup"
+                time.sleep(0.1)
+        assert status == 200, self.account
+
+    def call(self, method, path, body=None):
+        return call(self.port, method, path, self.account["token"], body)
+
+    def remove(self, other):
+        return self.call("DELETE", f"/engineers/{other.account['id']}")[0]
+
+    def add(self, name):
+        return self.call("POST", "/engineers", {"name": name, "password": PASSWORD})[0]
+
+    def names(self):
+        return {member["name"] for member in self.call("GET", "/engineers")[1]["items"]}
+
+
+with contextlib.ExitStack() as running, concurrent.futures.ThreadPoolExecutor(40) as pool:
+    # Two copies start at once, and one of their admins comes after the other.
+    port = int(os.environ["PORT"])
+    admins = [Admin("ann", port, running), Admin("bob", port + 1, running)]
+    for admin in admins:
+        admin.log_in()
+    earlier, later = sorted(admins, key=lambda admin: admin.account["role"])
+    assert earlier.remove(later) == 403
+
+    # The earlier one is removed while their requests are queued for hashing.
+    adding = {f"mal{at}": pool.submit(earlier.add, f"mal{at}") for at in range(40)}
+    concurrent.futures.wait(adding.values(), return_when=concurrent.futures.FIRST_COMPLETED)
+    assert later.remove(earlier) == 204
+    when_removed = later.names()
+
+    statuses = {name: reply.result() for name, reply in adding.items()}
+    added = {name for name, status in statuses.items() if status == 201}
+    assert later.names() == when_removed == {later.name} | added, statuses
+    assert set(statuses.values()) <= {201, 401}, statuses
+    print(f"{len(added)} of {len(adding)} were added before the removal")
