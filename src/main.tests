@@ -47,19 +47,6 @@ test "the server starts though it loses its connection as it looks for the admin
   })
 }
 
-// Engineers see every route and truck, so the first two pages of those have to be of no customer's.
-// Their ids come before the sequences', which leaves the customers' ids as they'd be without them.
-fn with_spares(check: fn()) {
-  with_server(() => {
-    with db.Pool = db.new_pool(), db.Db = test_db.of_scene() {
-      _ = db.execute("insert into route values (-2, 'spare 1', 20), (-1, 'spare 2', 20)")
-      _ = db.execute("insert into truck values (-2, 'spare 1'), (-1, 'spare 2')")
-    }
-
-    check()
-  })
-}
-
 // Trucks are what the server keeps apart. Engineers see all of their surveys.
 fn set_up_truck(name: Str) -> Customer {
   (boss, engineer) = (admin(), scene.add_engineer(name))
@@ -67,18 +54,11 @@ fn set_up_truck(name: Str) -> Customer {
   route_id = try_add_route(engineer, name, 20).int_at("id")
   id = scene.upload(truck, "[1, 1, 5, 5]", route_id)
   _ = scene.await_sections(engineer, id)
-  _ = scene.try_send(truck, scene.try_begin(truck, route_id).int_at("id"), 0, "[2, 3]")
-
-  for path in [
-    "/routes",
-    "/trucks",
-    "/routes/{route_id}/surveys",
-    "/surveys/{id}/sections",
-    "/surveys/{id}/comparison/{id}",
-  ] {
-    _ = engineer.get("{path}?limit=1&after={engineer.get("{path}?limit=1").text_at("next")}")
+  for path in ["/surveys/{id}/sections", "/surveys/{id}/comparison/{id}"] {
+    _ = engineer.get("{path}?after={engineer.get("{path}?limit=1").text_at("next")}")
   }
 
+  _ = scene.try_send(truck, scene.try_begin(truck, route_id).int_at("id"), 0, "[2, 3]")
   Customer {
     people: [truck],
     staff: [boss, engineer],
@@ -87,15 +67,42 @@ fn set_up_truck(name: Str) -> Customer {
   }
 }
 
+// Engineers see every route and truck, so the pages of those that they read are of no customer's.
+// These ids come before the sequences', which leaves the customers' as they'd be without them.
+fn with_spares(check: fn()) {
+  with_server(() => {
+    with db.Pool = db.new_pool(), db.Db = test_db.of_scene() {
+      _ = db.execute("insert into route values (-2, 'spare 1', 20), (-1, 'spare 2', 20)")
+      _ = db.execute("insert into truck values (-2, 'spare 1'), (-1, 'spare 2')")
+      _ = db.execute("""
+        insert into survey
+        select id, -1, -1, '2026-06-01', 0, 0, 'uploading' from generate_series(-2, -1) id
+        """)
+    }
+
+    check()
+  })
+}
+
+fn set_up_and_page(name: Str) -> Customer {
+  customer = set_up_truck(name)
+  engineer = customer.staff[1]
+  for path in ["/routes?limit=1", "/trucks?limit=1", "/routes/-1/surveys?limit=1"] {
+    _ = engineer.get("{path}&after={engineer.get(path).text_at("next")}")
+  }
+
+  customer
+}
+
 // This finds each route by itself, including any that are added later.
 test "each route keeps trucks apart, and each role to its own work" {
   set_time_limit(5m)
-  access_test.run(with_spares, set_up_truck, [:shared_input("POST /uploads", "route_id")])
+  access_test.run(with_spares, set_up_and_page, [:shared_input("POST /uploads", "route_id")])
 }
 
 test "no request panics or breaks a rule of the database" (seed: request_search.Seed) {
   set_time_limit(5m)
-  request_search.run(with_spares, seed, set_up_truck, requests: 250)
+  request_search.run(with_server, seed, set_up_truck, requests: 250)
 }
 
 // A truck's own refusals tell it whether a batch agrees with what's stored, and where that ends.
