@@ -28,6 +28,9 @@ None.
   admins had an order all have 1, so none of them can remove another. Two who are added by copies
   that start at the same time get an order, which may be either.
 - Until they're removed, earlier admins can do all else that the latest can.
+- A write that its admin's removal overtakes gets 401, or 503 if its body took many seconds. A login
+  or a new password that's all but done may still get 200, with a token that never works.
+- Starting with an engineer's name as ADMIN_NAME adds no admin, and logs a warning.
 - A reading stands for the ten metres that follow its position. A survey may cover any part of a
   route, and begins at a multiple of 10 m, up to 100,000 km. That's 0 if the truck doesn't say.
 - A survey has at most 200,000 readings (2,000 km). A name of a route or a truck is unique, and has

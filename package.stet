@@ -12,6 +12,9 @@ limits src/main.stet
   only src/sectioning may use src/access.lock_route_for_job
   nobody may use db.unchecked
 
+  // It would let a request pass over the order of admins. Only adding one at startup needs it.
+  only src/accounts may use members.allowed_by_app
+
   // One file reads a page's `after`, and checks that it's from the same list.
   only src/cursors may use owned.Wanted.page
 

@@ -26,8 +26,16 @@ pub fn add_routes(edit router: http.Router<Text>) {
 // A new admin's role is higher than any before it, even if two copies start at once. Each name is
 // added only once, so this is safe to repeat.
 pub fn add_admin_from_env() {
-  role = row.required(db.execute_one<Int>("select nextval('admin_role')"))
-  members.add_admin_from_env("ADMIN_NAME", "ADMIN_PASSWORD", accounts, role)
+  members.add_admin_from_env_with(
+    "ADMIN_NAME",
+    "ADMIN_PASSWORD",
+    accounts,
+    access.admin_role,
+    (tx, admin) => {
+      role = row.required(tx.execute_one<Int>("select nextval('admin_role')"))
+      members.set_role(edit tx, admin.id, role, members.allowed_by_app(), accounts)
+    },
+  )
 }
 
 // The library slows down whoever guesses at passwords.

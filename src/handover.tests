@@ -55,6 +55,24 @@ test "a new admin removes an old one, whose engineers and trucks go on" {
   })
 }
 
+test "a start warns only if its ADMIN_NAME isn't a working admin's" {
+  with_first_admin("ann", () => {
+    _ = scene.add_engineer("eve", log_in_admin("ann").0)
+    for (name, warns) in [("ann", false), ("bob", false), ("ann", false), ("eve", true)] {
+      before = warning_count()
+      start_with(name)
+      expect (warning_count() > before) == warns
+    }
+
+    eve = scenarios.as_user("eve").with_login(try_log_in("eve", "eve's first password"))
+    expect eve.get("/engineers").status() == 403
+  })
+}
+
+fn warning_count() -> Int {
+  scenarios.server_log(0).count(line => line.contains("WARNING"))
+}
+
 // The admins ann and bob, as a build that had no order of admins saved them.
 fn with_old_admins(check: fn()) {
   rows: List<Sql> = [
