@@ -5,12 +5,12 @@ None.
 
 ## Rules that must always hold
 1. A survey's sections cover the surveyed route exactly, end to end, with no gaps or overlaps. That
-   holds too when they're read a page at a time.
+   holds whatever the route's settings, and when they're read a page at a time.
 2. No section that I'm shown is shorter than the route's minimum length, unless the whole survey is.
-3. The road is cut only where the running sum changes direction, and is cut at every such place
-   unless that would make a section too short.
-4. The cumulative differences return exactly to zero at the end of the route.
-5. Sectioning the same readings twice gives the same boundaries.
+3. Each use of the method cuts its road only where the running sum changes direction, and cuts at
+   every such place unless that would make a section too short.
+4. In each use of the method, the cumulative differences return exactly to zero at the end.
+5. Sectioning the same readings twice under the same settings gives the same boundaries.
 6. Only the truck that began a survey can add to it, and only while its key is good.
 7. A reading that was accepted is never lost, changed or counted twice, and every completed survey
    gets its sections, even while other trucks are uploading.
@@ -22,6 +22,11 @@ None.
 11. Nothing that a removed admin asks for is saved after their removal, even if it was on its way.
 12. Pages that I reach by following `next`, and that all get 200, are of one list and fit together,
     with nothing skipped or repeated.
+13. Two neighboring sections' shown means differ by at least `min_difference`, unless they meet at a
+    break.
+14. No section runs across a break that's at least the minimum length from both ends of its survey.
+15. I'm never shown sections that were worked out under settings other than the route's, even if
+    engineers change them at the same moment.
 
 ## Other rules
 - An admin's `role` is a number from 1, and is higher for one who was added later. Those from before
@@ -37,22 +42,30 @@ None.
   at most 200 characters.
 - A reading is from 0 to 10,000, with at most three decimal places. One with more is refused, and not
   rounded. The service doesn't know the unit, so all trucks have to use the same one.
-- The route's mean is that of the one survey's readings.
+- A survey is divided into stretches at its route's breaks, and the method cuts each about its own
+  mean. If `min_difference` is above 0, it cuts each of those sections once more, about that
+  section's mean. Then the two neighbors in a stretch whose shown means differ least are joined, the
+  earlier of equal pairs, for as long as they differ by less than `min_difference`.
 - Of two turns that are closer than the minimum length, the sharper is kept: the one where the road
   differs most between one minimum length before it and one after it. Of two that are equally sharp,
   the earlier is kept.
-- Readings that equal the mean stay with the section before. Sections that are alike aren't merged,
-  and a step on one side of the mean isn't cut.
+- Readings that equal the mean stay with the section before.
 - The database needn't check a section's mean against the readings.
-- The minimum length belongs to the route, and is any whole number of metres from 1. After it
-  changes, a survey's sections get 409 until they've been worked out again. A survey is queued once,
-  however often the minimum changes while it waits.
-- A page of sections, or of a comparison, gets 409 `sections_changed` if the minimum isn't the one
-  that the page before it was read under. The reader then begins again from the first page.
+- A route has three settings: the minimum length, which is any whole number of metres from 1,
+  `min_difference` and `breaks_m`. After any of them changes, a survey's sections get 409 until
+  they've been worked out again. A survey is queued once, however often they change while it waits.
+  Sending the same settings changes nothing, even with the breaks in another order.
+- A route's breaks are never nearer to each other than its minimum length. `breaks_too_close` names
+  the first such pair in road order, in its `error`. A 400 or a 404 comes before it, and it comes
+  before `name_taken`.
+- A page of sections, or of a comparison, gets 409 `sections_changed` if a setting has changed since
+  the page before it was read, even if that was undone. The reader then begins again from the first
+  page.
 - A `next` works only on the list that it came from: the routes, the trucks, one route's surveys, one
   survey's sections, or the comparison of one survey with one baseline. Any other list gives 400,
-  whatever the minimums are, but a 404 or a 409 for what's missing or isn't ready comes first. A
-  `next` from a build before this rule gets 400 too. `limit` may differ from page to page.
+  whatever the settings are, but a 404 or a 409 for what's missing or isn't ready comes first. A
+  `next` from a build before this rule gets 400 too, and so does one for sections or a comparison from
+  a build before routes had breaks. `limit` may differ from page to page.
 - The spread is the population's standard deviation. It and the mean are rounded to three places,
   with a half rounded up. A comparison's change is the difference of the two rounded means.
 - A batch can't leave a gap. It may repeat road that was sent before only with the same readings.
