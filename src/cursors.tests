@@ -53,6 +53,17 @@ test "a next from a comparison works only on that survey with that baseline" {
   })
 }
 
+test "an earlier build's next is refused, even if its minimum is the route's revision" {
+  with_server(() => {
+    (boss, truck) = scene.set_up()
+    add_surveys(boss, truck)
+    for path in ["/surveys/1/sections", "/surveys/1/comparison/2"] {
+      earlier = boss.get("{path}?limit=1").text_at("next").replace("_of_", "_")
+      expect boss.get("{path}?after={earlier}").status() == 400
+    }
+  })
+}
+
 // Finds each path that has a second page, with its `next`, including on routes that are added
 // later.
 fn every_list(boss: TestClient, last_id: Int) -> Map<Text, Text> {

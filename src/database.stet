@@ -201,5 +201,24 @@ pub Migrations is db.Schema {
       "st_member",
       "old.role = 0 or exists (select 1 from st_member where role > old.role)",
     ).ignorable(),
+
+    // A route's revision counts the changes to its settings, whichever program makes them. It goes
+    // by all columns but the name, so that a setting that's added later counts too.
+    db.step(
+      "add_route_revision",
+      """
+        alter table route add column revision bigint not null default 1;
+        create function count_revision() returns trigger language plpgsql as $$
+        begin
+          new.revision := old.revision;
+          if to_jsonb(new) - 'name' <> to_jsonb(old) - 'name' then
+            new.revision := old.revision + 1;
+          end if;
+          return new;
+        end $$;
+        create trigger count_revision before update on route
+          for each row execute function count_revision()
+        """,
+    ).ignorable(),
   ]
 }

@@ -153,6 +153,17 @@ test "a survey isn't put on show while another program is taking one of its sect
   })
 }
 
+test "a route's revision goes up with each change of a setting, and in no other way" {
+  with_surveys(() => {
+    for min_m in [30, 30, 20] {
+      expect refusal("update route set min_section_m = {min_m} where id = 2") is none
+    }
+
+    expect refusal("update route set name = name || ' north', revision = 2") is none
+    expect test_db.rows("select revision from route order by id") == [[some("1")], [some("3")]]
+  })
+}
+
 test "an admin is deleted only if a later one stays" {
   with_server(() => {
     _ = scene.add_engineer("eve")

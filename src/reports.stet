@@ -14,7 +14,7 @@ import ./comparison { Change, SharedRoad }
 import ./cursors
 import ./sections { Section }
 import ./surveys { Survey }
-import ./units { MinLength, Roughness }
+import ./units { Revision, Roughness }
 
 pub fn add_routes(edit router: http.Router<Text>) {
   router.query("GET /surveys/:id", find_survey)
@@ -52,13 +52,11 @@ fn page_of_sections(
   rows: sql.Rows<access.Sections>,
   paging: Paging,
 ) -> Page<Section> {
-  min_m = row.required(
-    tx.one<MinLength>(
-      "select min_section_m from {access.routes(engineer)} where id = {survey.route_id}"
-    )
+  revision = row.required(
+    tx.one<Revision>("select revision from {access.routes(engineer)} where id = {survey.route_id}")
   )
   own = rows.where("survey_id = {survey.id}")
-  cursors.page(listing, min_m, paging, wanted => tx.page<Section>(own, "start_m", wanted))
+  cursors.page(listing, revision, paging, wanted => tx.page<Section>(own, "start_m", wanted))
 }
 
 // A long sheet takes a while to write, so that's done off the core, with no connection held.

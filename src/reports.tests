@@ -70,10 +70,12 @@ test "a page doesn't follow one that was read under another minimum" {
         refused = boss.get(second_page)
         expect refused.status() == 409 and refused.text_at("code") == "sections_changed"
 
-        // The first minimum gives the first sections again, so its pages fit together again.
+        // A change that was undone counts too, and the reader can begin again.
         expect try_set_minimum(boss, from_m).status() == 200
         _ = await_sections(boss, id)
-        expect boss.get(second_page).body == before.body
+        expect boss.get(second_page).text_at("code") == "sections_changed"
+        again = boss.get("{path}?after={boss.get("{path}?limit=1").text_at("next")}")
+        expect again.json_at("items") == before.json_at("items")
       }
     }
   })
@@ -122,7 +124,7 @@ test "a page can't be asked for with part of a cursor" {
     _ = await_sections(boss, id)
     path = "/surveys/{id}/sections"
     next = boss.get("{path}?limit=1").text_at("next")
-    for after in ["20", "20.", "20.x", "sections_{id}.20.x"] {
+    for after in ["20", "20.", "20.x", "sections_{id}.20.x", "sections_of_{id}.1.x"] {
       expect boss.get("{path}?after={after}").status() == 400
     }
 

@@ -18,3 +18,6 @@ pub type Position = Int where 0 <= it <= 100_000_000
 
 // Where a survey may begin. All of a route's readings are on one grid, so that years line up.
 pub type Station = Position where it % spacing_m == 0, "must be a multiple of 10"
+
+// Which of a route's settings these are. The database counts up from 1, at each change of any.
+pub type Revision = Int where it >= 1
