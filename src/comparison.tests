@@ -1,6 +1,7 @@
 import json
 import keys { FakeKeys }
 import server/scenarios { TestClient }
+import ./route_settings { Settings }
 import ./scene { await_sections, set_up, try_set_minimum, upload, with_server }
 
 with scenarios, Keys, KeyChecks = FakeKeys.with_keys([("DATABASE_URL", "".bytes)])
@@ -83,7 +84,8 @@ test "any two surveys' sections and comparisons, in pages of any size, agree wit
     for (at, other) in [(0, 1), (1, 0)] {
       _ = await_sections(boss, ids[at])
       shown = read_pages<Section>(boss, "/surveys/{ids[at]}/sections", limit)
-      expect shown == sections.split(runs[at].readings, runs[at].start_m, min_m)
+      expect shown
+        == sections.split(runs[at].readings, runs[at].start_m, Settings { min_section_m: min_m })
       expect read_pages<Change>(boss, "/surveys/{ids[at]}/comparison/{ids[other]}", limit)
         == model(shown, runs[at], runs[other])
     }

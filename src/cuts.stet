@@ -2,6 +2,33 @@
 import ./cumulative { is_turn }
 import ./units { Roughness, max_readings }
 
+// Whether these places run from the start of a road to its end, and leave no part too short.
+pub spec fn is_division(places: [Int], size: Int, shortest: Int) -> Bool {
+  places.size >= 2
+    and places[0] == 0
+    and places[places.size - 1] == size
+    and (every place in places { 0 <= place <= size })
+    and (every at in 1..places.size { places[at] - places[at - 1] >= min(shortest, size) })
+}
+
+// Cuts the road between each edge and the next as if it were a survey of its own. Returns the edges
+// and those cuts, in order.
+pub fn subdivide(readings: [Roughness], edges: [Int], shortest: Int) -> List<Int> {
+  require 1 <= readings.size <= max_readings and shortest >= 1
+  proved require is_division(edges, readings.size, shortest)
+  claim is_division(result, readings.size, shortest)
+  claim every edge in edges { result.has(edge) }
+  claim if edges.size == 2 { result == boundaries(readings, shortest) }
+
+  var places: List<Int> = [0]
+  for at in 1..edges.size {
+    (from, to) = (edges[at - 1], edges[at])
+    places.append(boundaries(readings[from..to], shortest)[1..].map(place => from + place))
+  }
+
+  places
+}
+
 // Returns the places where the sections meet, in order, with the survey's start and end.
 pub fn boundaries(readings: [Roughness], shortest: Int) -> List<Int> uses nothing {
   require 1 <= readings.size <= max_readings and shortest >= 1

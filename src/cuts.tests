@@ -18,7 +18,7 @@ test "of two turns that are equally sharp, the earlier is kept" {
 
 // The method in slow words, with no running sum. It finds the sharpest turn that still fits, cuts
 // there, and looks again.
-fn model(levels: [Int], shortest: Int) -> List<Int> {
+pub fn model(levels: [Int], shortest: Int) -> List<Int> {
   sides = levels.map(level => (level * levels.size - levels.sum()).sign())
   var cuts: List<Int> = [0, levels.size]
   loop {

@@ -4,6 +4,7 @@ import server/jobs
 import server/jobs_sql
 import server/row
 import ./access
+import ./route_settings { Settings }
 import ./sections { Section }
 import ./surveys { Survey }
 import ./units { MinLength, Roughness, spacing_m }
@@ -49,7 +50,10 @@ fn work_out(survey_id: Int) -> Outcome {
     panic("a survey has a reading for every ten metres")
   }
 
-  Outcome { min_m, sections: sections.split(readings, survey.start_m, min_m) }
+  Outcome {
+    min_m,
+    sections: sections.split(readings, survey.start_m, Settings { min_section_m: min_m }),
+  }
 }
 
 fn save(_: Text, edit tx: Tx, survey_id: Int, outcome: Outcome) {

@@ -196,7 +196,7 @@ test "after any steps, a survey has one job if it's waiting for its sections, an
 
     for id in ids {
       expect await_sections(boss, id).json_at("items")
-        == json.encode(sections.split(road, 0, min_m))
+        == json.encode(sections.split(road, 0, Settings { min_section_m: min_m }))
     }
 
     expect surveys_with_wrong_job_count() == []

@@ -3,7 +3,8 @@ import json { Json }
 import sql { Row }
 import ./cumulative { is_turn }
 import ./cuts { is_near }
-import ./units { Measure, MinLength, Position, Roughness, max_readings, spacing_m }
+import ./route_settings { Settings }
+import ./units { Measure, Roughness, Station, max_readings, spacing_m }
 
 // A section runs from start_m up to end_m, where the next begins.
 pub data Section { start_m: Int, end_m: Int, mean: Measure, std_dev: Measure }
@@ -11,9 +12,11 @@ pub Section is Json
 pub Section is Row
 
 // It uses no clock, randomness or saved state, so the same readings give the same sections.
-pub fn split(readings: [Roughness], start_m: Position, min_m: MinLength) -> List<Section>
+pub fn split(readings: [Roughness], start_m: Station, settings: Settings) -> List<Section>
     uses nothing {
   require 1 <= readings.size <= max_readings
+
+  spec min_m = settings.min_section_m
 
   // **Always an answer.** So no readings can leave a completed survey without its sections.
   claim never panics
@@ -49,19 +52,32 @@ pub fn split(readings: [Roughness], start_m: Position, min_m: MinLength) -> List
 
   claim if 10 * readings.size < min_m { result.size == 1 }
 
-  // **Only at turns.** The road is cut only where the running sum changes direction.
-  claim every at in 1..result.size { is_turn(readings, (result[at].start_m - start_m) / 10) }
+  // **Never across a break,** unless that's nearer than the minimum to an end of the survey.
+  claim every break_m in settings.breaks_m {
+    if start_m + min_m <= break_m <= start_m + 10 * readings.size - min_m {
+      every section in result { not (section.start_m < break_m < section.end_m) }
+    }
+  }
 
-  // **At every turn that fits.** A turn is passed over only if cutting there too would leave a
-  // section that's too short.
+  spec has_defaults = settings.breaks_m.is_empty()
+
+  // **Only at turns.** By default, the road is cut only where the running sum changes direction.
+  claim if has_defaults {
+    every at in 1..result.size { is_turn(readings, (result[at].start_m - start_m) / 10) }
+  }
+
+  // **At every turn that fits.** By default, a turn is passed over only if cutting there too would
+  // leave a section that's too short.
   claim every place in 0..readings.size {
-    if is_turn(readings, place) {
+    if has_defaults and is_turn(readings, place) {
       is_near(10 * readings.size, 10 * place, min_m)
         or any at in 0..result.size { is_near(result[at].start_m - start_m, 10 * place, min_m) }
     }
   }
 
-  places = cuts.boundaries(readings, min_m.ceil_div(spacing_m))
+  shortest = settings.min_section_m.ceil_div(spacing_m)
+  edges = stretch_edges(readings.size, start_m, settings)
+  places = cuts.subdivide(readings, edges, shortest)
   List.filled_by(places.size - 1, at => {
     part = readings[places[at]..places[at + 1]]
     Section {
@@ -71,6 +87,22 @@ pub fn split(readings: [Roughness], start_m: Position, min_m: MinLength) -> List
       std_dev: std_dev(part),
     }
   })
+}
+
+// Returns the places where a survey's stretches meet, in order, with its start and end.
+fn stretch_edges(size: Size, start_m: Station, settings: Settings) -> List<Int> {
+  require 1 <= size <= max_readings
+
+  var edges: List<Int> = [0]
+  for break_m in settings.breaks_m {
+    along_m = break_m - start_m
+    if settings.min_section_m <= along_m <= spacing_m * size - settings.min_section_m {
+      edges.push(along_m / spacing_m)
+    }
+  }
+
+  edges.push(size)
+  edges
 }
 
 // The readings from one position to another, of a survey that begins at start_m.

@@ -4,6 +4,7 @@ import json
 import keys { FakeKeys }
 import server/scenarios { Reply, TestClient, kill, start }
 import server/test_db
+import ./route_settings { Settings }
 import ./scene { set_up, try_begin, try_complete, try_send, with_server }
 import ./sections
 import ./units { Roughness }
@@ -133,7 +134,7 @@ test "any steps keep just the readings that were accepted, and section each comp
       expect (survey.text_at("status") != "uploading") == upload.is_complete
       if upload.is_complete {
         expect scene.await_sections(boss, at + 1).json_at("items")
-          == json.encode(sections.split(upload.readings, start_m, 20))
+          == json.encode(sections.split(upload.readings, start_m, Settings { min_section_m: 20 }))
       }
     }
   })
