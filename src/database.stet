@@ -220,5 +220,20 @@ pub Migrations is db.Schema {
           for each row execute function count_revision()
         """,
     ).ignorable(),
+
+    // An older build would section a survey without its route's breaks, so it mustn't start.
+    db.step(
+      "add_route_breaks",
+      "alter table route add column breaks_m bigint[] not null default '\{}'",
+    ).block_rollback(),
+    db_rules.always(
+      "breaks_are_apart",
+      "route",
+      """
+        not exists (
+          select 1 from generate_series(2, cardinality(route.breaks_m)) as later
+          where route.breaks_m[later] - route.breaks_m[later - 1] < route.min_section_m)
+        """,
+    ),
   ]
 }

@@ -164,6 +164,15 @@ test "a route's revision goes up with each change of a setting, and in no other 
   })
 }
 
+test "a route's breaks are in order, with room for a section between them" {
+  with_surveys(() => {
+    expect refusal("update route set breaks_m = array[40, 60, 100] where id = 2") is none
+    expect breaks("breaks_are_apart", "update route set min_section_m = 21 where id = 2")
+    expect breaks("breaks_are_apart", "update route set breaks_m = array[90, 40] where id = 2")
+    expect breaks("breaks_are_apart", "insert into route values (3, 'A3', 1, 1, array[40, 40])")
+  })
+}
+
 test "an admin is deleted only if a later one stays" {
   with_server(() => {
     _ = scene.add_engineer("eve")

@@ -16,7 +16,8 @@ test "adding a route takes a login, a new name and a minimum length" {
     expect try_add_route(anonymous(), "A1", 100).status() == 401
 
     boss = admin()
-    expect try_add_route(boss, "A1", 100).body == `{"id":1,"name":"A1","min_section_m":100}`
+    expect try_add_route(boss, "A1", 100).body
+      == `{"id":1,"name":"A1","min_section_m":100,"breaks_m":[]}`
     expect try_add_route(boss, "A1", 200).status() == 409
     expect try_add_route(boss, "A2", 0).status() == 400
     expect try_add_route(boss, "", 100).status() == 400

@@ -130,3 +130,9 @@ pub fn spans_in(page: Reply) -> Text {
 pub fn try_set_minimum(engineer: TestClient, min_section_m: Int) -> Reply {
   engineer.patch("/routes/1", json.object().put("min_section_m", min_section_m).finish())
 }
+
+// Changes route 1's settings, and then waits for a survey's sections.
+pub fn sections_after(engineer: TestClient, changes: Str, id: Int) -> Reply {
+  expect engineer.patch("/routes/1", changes).status() == 200
+  await_sections(engineer, id)
+}

@@ -1,4 +1,5 @@
 // The background job that sections a survey.
+import sql { Row }
 import server/db { Tx }
 import server/jobs
 import server/jobs_sql
@@ -7,7 +8,7 @@ import ./access
 import ./route_settings { Settings }
 import ./sections { Section }
 import ./surveys { Survey }
-import ./units { MinLength, Roughness, spacing_m }
+import ./units { Revision, Roughness, spacing_m }
 
 // A job holds a survey's id. Its owner is the route, so one route's backlog holds up no other.
 data Queue {}
@@ -35,15 +36,16 @@ pub fn run() {
   Queue {}.run(:exact, (_: Text, job: jobs.Job<Int>) => work_out(job.value), save, options)
 }
 
-data Outcome { min_m: MinLength, sections: List<Section> }
+data Rules is Row { revision: Revision, settings: Settings }
+data Outcome { revision: Revision, sections: List<Section> }
 
 fn work_out(survey_id: Int) -> Outcome {
-  (survey, min_m, readings) = db.snapshot(tx => {
+  (survey, rules, readings) = db.snapshot(tx => {
     found = row.required(tx.find<Survey>(access.surveys_for_job(), survey_id))
     values = tx.all<Roughness>("""
       select roughness from {access.readings_for_job()} where survey_id = {survey_id} order by at_m
       """)
-    (found, minimum_of(edit tx, found), values)
+    (found, rules_for(edit tx, found), values)
   })
 
   if survey.start_m + spacing_m * readings.size != survey.end_m {
@@ -51,13 +53,13 @@ fn work_out(survey_id: Int) -> Outcome {
   }
 
   Outcome {
-    min_m,
-    sections: sections.split(readings, survey.start_m, Settings { min_section_m: min_m }),
+    revision: rules.revision,
+    sections: sections.split(readings, survey.start_m, rules.settings),
   }
 }
 
 fn save(_: Text, edit tx: Tx, survey_id: Int, outcome: Outcome) {
-  // A change of the minimum locks the route too. So it's either seen below, or comes afterward and
+  // A change of the settings locks the route too. So it's either seen below, or comes afterward and
   // finds the survey sectioned.
   route_id = row.required(tx.find<Survey>(access.surveys_for_job(), survey_id)).route_id
   access.lock_route_for_job(edit tx, route_id)
@@ -66,18 +68,16 @@ fn save(_: Text, edit tx: Tx, survey_id: Int, outcome: Outcome) {
   // An earlier build may have left a survey more than one job.
   if survey.status == :sectioned { return }
 
-  // If the minimum has changed meanwhile, another job takes this one's place.
-  if minimum_of(edit tx, survey) != outcome.min_m { return add_job(edit tx, survey) }
+  // If the settings have changed meanwhile, another job takes this one's place.
+  if rules_for(edit tx, survey).revision != outcome.revision { return add_job(edit tx, survey) }
 
   tx.execute("delete from {access.sections_for_job()} where survey_id = {survey_id}")
   _ = tx.insert_all(access.sections_for_job().under_parent(survey_id), outcome.sections)
   tx.save(access.surveys_for_job(), survey, Survey { ..survey, status: :sectioned })
 }
 
-fn minimum_of(edit tx: Tx, survey: Survey) -> MinLength {
+fn rules_for(edit tx: Tx, survey: Survey) -> Rules {
   row.required(
-    tx.one<MinLength>(
-      "select min_section_m from {access.routes_for_job()} where id = {survey.route_id}"
-    )
+    tx.one<Rules>("select * from {access.routes_for_job()} where id = {survey.route_id}")
   )
 }

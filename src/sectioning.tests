@@ -117,7 +117,7 @@ test "a spare job leaves a sectioned survey as it is" {
 fn is_saved(survey_id: Int, bounds: [(Int, Int)]) -> Bool {
   made = bounds.map(((start_m, end_m)) => Section { start_m, end_m, mean: 1, std_dev: 0 })
   db.transaction(tx => save("1", edit tx, survey_id, Outcome {
-    min_m: 20,
+    revision: 1,
     sections: made,
   })) catch _ {
     return false

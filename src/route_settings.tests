@@ -1,0 +1,99 @@
+import keys { FakeKeys }
+import server/scenarios { Reply }
+import ./scene { await_sections, sections_after, set_up, spans, spans_in, upload, with_server }
+
+with scenarios, Keys, KeyChecks = FakeKeys.with_keys([("DATABASE_URL", "".bytes)])
+
+// A page's sections, as in "0-40 (2.000, 1.000)".
+fn figures(page: Reply) -> List<Text> {
+  List.filled_by(page.int_at("items.size"), at => {
+    span = "{page.int_at("items.{at}.start_m")}-{page.int_at("items.{at}.end_m")}"
+    "{span} ({page.json_at("items.{at}.mean")}, {page.json_at("items.{at}.std_dev")})"
+  })
+}
+
+fn is_too_close(reply: Reply, pair: Str) -> Bool {
+  reply.status() == 409
+    and reply.text_at("code") == "breaks_too_close"
+    and reply.text_at("error").contains(pair)
+}
+
+// That many breaks, as far along a route as they can be.
+fn last_breaks(count: Int) -> Text {
+  json.encode(List.filled_by(count, at => 100_000_000 - 100 * at))
+}
+
+test "breaks are shown in road order, and end sections unless they're too near an end" {
+  with_server(() => {
+    boss = scene.admin()
+    truck = scene.add_truck(boss, "north")
+    added = boss.post("/routes", `{"name":"A1","min_section_m":20,"breaks_m":[90,10,500,40,70]}`)
+    expect added.json_at("breaks_m") == "[10,40,70,90,500]"
+    expect boss.get("/routes/1").body == added.body
+    expect boss.get("/routes").json_at("items.0") == added.body
+
+    expect figures(await_sections(boss, upload(truck, "[2, 2, 2, 2, 2, 2, 2, 2, 2, 2]")))
+      == ["0-40 (2.000, 0.000)", "40-70 (2.000, 0.000)", "70-100 (2.000, 0.000)"]
+    expect spans(boss, upload(truck, "[2, 2, 2, 2, 2, 2, 2]", start_m: 20)) == "20-40 40-70 70-90"
+    expect spans(boss, upload(truck, "[2]", start_m: 30)) == "30-40"
+
+    expect boss.patch("/routes/1", `{"breaks_m":[500,90,70,40,10]}`).body == added.body
+    for id in 1..=3 {
+      expect boss.get("/surveys/{id}").text_at("status") == "sectioned"
+    }
+  })
+}
+
+test "new breaks section a survey again, and replace the old ones" {
+  with_server(() => {
+    (boss, truck) = set_up()
+    id = upload(truck, "[1, 1, 2, 2, 8, 8, 9, 9]")
+    halves: List<Text> = ["0-40 (1.500, 0.500)", "40-80 (8.500, 0.500)"]
+    expect figures(await_sections(boss, id)) == halves
+    expect figures(sections_after(boss, `{"breaks_m":[40]}`, id)) == [
+      "0-20 (1.000, 0.000)",
+      "20-40 (2.000, 0.000)",
+      "40-60 (8.000, 0.000)",
+      "60-80 (9.000, 0.000)",
+    ]
+
+    expect figures(sections_after(boss, `{"breaks_m":[]}`, id)) == halves
+  })
+}
+
+test "a bad setting gets 400, breaks that are too close get 409, and neither changes anything" {
+  with_server(() => {
+    (boss, truck) = set_up()
+    id = upload(truck, "[2, 2, 2, 2, 2, 2, 2, 2, 2, 2]")
+    expect spans_in(sections_after(boss, `{"breaks_m":[40,70]}`, id)) == "0-40 40-70 70-100"
+    before = boss.get("/routes").body
+
+    expect boss.patch("/routes/1", `{}`).status() == 400
+    expect boss.patch("/routes/1", `{"min_section_m":null,"breaks_m":[]}`).status() == 400
+    for bad in ["[45]", "[-10]", "[100000010]", "null", "[null]", "40", last_breaks(1_001)] {
+      members = "\"min_section_m\":20,\"breaks_m\":{bad}"
+      expect boss.patch("/routes/1", "\{\"breaks_m\":{bad}}").status() == 400
+      expect boss.patch("/routes/1", "\{{members}}").status() == 400
+      expect boss.post("/routes", "\{\"name\":\"A2\",{members}}").status() == 400
+    }
+
+    for (changes, pair) in [
+      (`{"breaks_m":[40,50]}`, "40 m and 50 m"),
+      (`{"breaks_m":[40,40]}`, "40 m and 40 m"),
+      (`{"breaks_m":[210,200,0,100,90]}`, "90 m and 100 m"),
+      (`{"min_section_m":31}`, "40 m and 70 m"),
+    ] {
+      expect is_too_close(boss.patch("/routes/1", changes), pair)
+    }
+
+    crowded = boss.post("/routes", `{"name":"A2","min_section_m":11,"breaks_m":[10,0]}`)
+    expect is_too_close(crowded, "0 m and 10 m")
+    expect boss.get("/routes").body == before
+    expect spans_in(boss.get("/surveys/{id}/sections")) == "0-40 40-70 70-100"
+
+    expect boss.patch("/routes/1", `{"min_section_m":30}`).json_at("breaks_m") == "[40,70]"
+    expect boss.patch("/routes/1", `{"min_section_m":60,"breaks_m":[40,100]}`).status() == 200
+    most = boss.patch("/routes/1", "\{\"breaks_m\":{last_breaks(1_000)}}")
+    expect most.int_at("breaks_m.size") == 1_000 and most.int_at("min_section_m") == 60
+  })
+}
