@@ -235,5 +235,12 @@ pub Migrations is db.Schema {
           where route.breaks_m[later] - route.breaks_m[later - 1] < route.min_section_m)
         """,
     ),
+    db.step(
+      "add_route_min_difference",
+      """
+        alter table route add column min_difference numeric(8, 3) not null default 0
+          check (min_difference between 0 and 10000)
+        """,
+    ).block_rollback(),
   ]
 }

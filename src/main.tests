@@ -17,7 +17,7 @@ test "adding a route takes a login, a new name and a minimum length" {
 
     boss = admin()
     expect try_add_route(boss, "A1", 100).body
-      == `{"id":1,"name":"A1","min_section_m":100,"breaks_m":[]}`
+      == `{"id":1,"name":"A1","min_section_m":100,"min_difference":0.000,"breaks_m":[]}`
     expect try_add_route(boss, "A1", 200).status() == 409
     expect try_add_route(boss, "A2", 0).status() == 400
     expect try_add_route(boss, "", 100).status() == 400
@@ -52,7 +52,9 @@ test "the server starts though it loses its connection as it looks for the admin
 fn set_up_truck(name: Str) -> Customer {
   (boss, engineer) = (admin(), scene.add_engineer(name))
   truck = scene.add_truck(boss, name)
-  route_id = try_add_route(engineer, name, 20).int_at("id")
+  settings = `"min_section_m":20,"min_difference":0.5,"breaks_m":[60]`
+  route_id = engineer.post("/routes", "\{\"name\":\"{name}\",{settings}}").int_at("id")
+  _ = engineer.patch("/routes/{route_id}", `{"min_difference":1,"breaks_m":[100,60]}`)
   id = scene.upload(truck, "[1, 1, 5, 5]", route_id)
   _ = scene.await_sections(engineer, id)
   for path in ["/surveys/{id}/sections", "/surveys/{id}/comparison/{id}"] {

@@ -13,7 +13,7 @@ import ./cursors
 import ./route_settings { Breaks, Settings }
 import ./sectioning
 import ./surveys { Survey }
-import ./units { MinLength }
+import ./units { MinLength, Roughness }
 
 pub fn add_routes(edit router: http.Router<Text>) {
   router.change("POST /routes", add_route)
@@ -26,13 +26,19 @@ pub fn add_routes(edit router: http.Router<Text>) {
 type RouteName = Text where 1 <= it.char_count() <= 200
 
 data Route is Json, Row { id: Id<Routes>, name: Text, settings: Flat<Settings> }
-data NewRoute is Json { name: RouteName, min_section_m: MinLength, breaks_m: Breaks = [] }
+
+data NewRoute is Json {
+  name: RouteName,
+  min_section_m: MinLength,
+  min_difference: Roughness = 0,
+  breaks_m: Breaks = [],
+}
 
 fn add_route(engineer: Engineer, edit tx: Tx, new: NewRoute) -> Created<Route> {
-  settings = route_settings.checked(new.min_section_m, new.breaks_m)
+  settings = route_settings.checked(new.min_section_m, new.min_difference, new.breaks_m)
   added = tx.execute_one<Route>("""
-    insert into {access.routes(engineer)} (name, min_section_m, breaks_m)
-    values ({new.name}, {settings.min_section_m}, {settings.breaks_m}::int8[])
+    insert into {access.routes(engineer)} (name, min_section_m, min_difference, breaks_m)
+    values ({new.name}, {settings.min_section_m}, {settings.min_difference}, {settings.breaks_m}::int8[])
     on conflict (name) do nothing returning *
     """)
   Created(added else fail error.conflict("There's a route with that name.", code: "name_taken"))
@@ -53,8 +59,9 @@ fn find_route(engineer: Engineer, edit tx: Tx, id: Int) -> Route {
   error.found(tx.find<Route>(access.routes(engineer), id))
 }
 
-data Changes { min_section_m: MinLength?, breaks_m: Breaks? }
-  where min_section_m is not none or breaks_m is not none, "must have a setting"
+data Changes { min_section_m: MinLength?, min_difference: Roughness?, breaks_m: Breaks? }
+  where min_section_m is not none or min_difference is not none or breaks_m is not none,
+    "must have a setting"
 
 Changes is Json { null_is_none = false }
 
@@ -65,6 +72,7 @@ fn change_settings(engineer: Engineer, edit tx: Tx, id: Int, new: Changes) -> Ro
   current = route.settings.value
   settings = route_settings.checked(
     new.min_section_m else current.min_section_m,
+    new.min_difference else current.min_difference,
     new.breaks_m else current.breaks_m,
   )
   if settings == current { return route }

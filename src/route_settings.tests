@@ -1,3 +1,4 @@
+import csv
 import keys { FakeKeys }
 import server/scenarios { Reply }
 import ./scene { await_sections, sections_after, set_up, spans, spans_in, upload, with_server }
@@ -23,11 +24,51 @@ fn last_breaks(count: Int) -> Text {
   json.encode(List.filled_by(count, at => 100_000_000 - 100 * at))
 }
 
+test "a least difference finds a step on one side of the mean, and joins the earlier of equal pairs" {
+  with_server(() => {
+    (boss, truck) = set_up()
+    id = upload(truck, "[1, 1, 3, 3, 5, 5]")
+    two: List<Text> = ["0-40 (2.000, 1.000)", "40-60 (5.000, 0.000)"]
+    expect figures(await_sections(boss, id)) == two
+    expect figures(sections_after(boss, `{"min_difference":2}`, id))
+      == ["0-20 (1.000, 0.000)", "20-40 (3.000, 0.000)", "40-60 (5.000, 0.000)"]
+    expect boss.get("/routes/1").int_at("min_section_m") == 20
+    expect figures(sections_after(boss, `{"min_difference":2.001}`, id)) == two
+    for changes in [`{"min_difference":3.001}`, `{"min_difference":10000}`] {
+      expect figures(sections_after(boss, changes, id)) == ["0-60 (3.000, 1.633)"]
+    }
+  })
+}
+
+test "the closer pair is joined first" {
+  with_server(() => {
+    (boss, truck) = set_up()
+    id = upload(truck, "[1, 1, 1.8, 1.8, 2.4, 2.4, 2.4, 2.4]")
+    expect figures(sections_after(boss, `{"min_difference":1}`, id))
+      == ["0-20 (1.000, 0.000)", "20-80 (2.200, 0.283)"]
+    expect figures(sections_after(boss, `{"min_difference":1.201}`, id)) == ["0-80 (1.900, 0.574)"]
+  })
+}
+
+test "the means that are compared are the rounded ones" {
+  with_server(() => {
+    (boss, truck) = set_up()
+    id = upload(truck, "[1, 1, 1.499, 1.5]")
+    expect figures(sections_after(boss, `{"min_difference":0.5}`, id))
+      == ["0-20 (1.000, 0.000)", "20-40 (1.500, 0.001)"]
+    expect figures(sections_after(boss, `{"min_difference":0.501}`, id)) == ["0-40 (1.250, 0.250)"]
+  })
+}
+
 test "breaks are shown in road order, and end sections unless they're too near an end" {
   with_server(() => {
     boss = scene.admin()
     truck = scene.add_truck(boss, "north")
-    added = boss.post("/routes", `{"name":"A1","min_section_m":20,"breaks_m":[90,10,500,40,70]}`)
+    added = boss.post(
+      "/routes",
+      `{"name":"A1","min_section_m":20,"min_difference":1,"breaks_m":[90,10,500,40,70]}`,
+    )
+    expect added.json_at("min_difference") == "1.000"
     expect added.json_at("breaks_m") == "[10,40,70,90,500]"
     expect boss.get("/routes/1").body == added.body
     expect boss.get("/routes").json_at("items.0") == added.body
@@ -37,7 +78,8 @@ test "breaks are shown in road order, and end sections unless they're too near a
     expect spans(boss, upload(truck, "[2, 2, 2, 2, 2, 2, 2]", start_m: 20)) == "20-40 40-70 70-90"
     expect spans(boss, upload(truck, "[2]", start_m: 30)) == "30-40"
 
-    expect boss.patch("/routes/1", `{"breaks_m":[500,90,70,40,10]}`).body == added.body
+    expect boss.patch("/routes/1", `{"min_difference":1.0,"breaks_m":[500,90,70,40,10]}`).body
+      == added.body
     for id in 1..=3 {
       expect boss.get("/surveys/{id}").text_at("status") == "sectioned"
     }
@@ -58,6 +100,19 @@ test "new breaks section a survey again, and replace the old ones" {
     ]
 
     expect figures(sections_after(boss, `{"breaks_m":[]}`, id)) == halves
+    _ = sections_after(boss, `{"breaks_m":[40]}`, id)
+
+    // Nothing is joined across the break, and the sheet and comparisons have the same sections.
+    expect figures(sections_after(boss, `{"min_difference":10}`, id)) == halves
+    expect csv.rows(boss.get("/surveys/{id}/sections.csv").body, ',')[1..]
+        .map(row => row[2..].join("|"))
+      == ["0|40|40|1.500|0.500", "40|80|40|8.500|0.500"]
+    changes = boss.get("/surveys/{id}/comparison/{upload(truck, "[1, 1, 1, 1, 1, 1, 1, 1]")}")
+    expect spans_in(changes) == "0-40 40-80"
+    expect changes.json_at("items.0.change") == "0.500"
+      and changes.json_at("items.1.change") == "7.500"
+
+    expect figures(sections_after(boss, `{"breaks_m":[]}`, id)) == ["0-80 (5.000, 3.536)"]
   })
 }
 
@@ -70,11 +125,13 @@ test "a bad setting gets 400, breaks that are too close get 409, and neither cha
 
     expect boss.patch("/routes/1", `{}`).status() == 400
     expect boss.patch("/routes/1", `{"min_section_m":null,"breaks_m":[]}`).status() == 400
-    for bad in ["[45]", "[-10]", "[100000010]", "null", "[null]", "40", last_breaks(1_001)] {
-      members = "\"min_section_m\":20,\"breaks_m\":{bad}"
-      expect boss.patch("/routes/1", "\{\"breaks_m\":{bad}}").status() == 400
-      expect boss.patch("/routes/1", "\{{members}}").status() == 400
-      expect boss.post("/routes", "\{\"name\":\"A2\",{members}}").status() == 400
+    bad_differences = ["-1", "0.0005", "10000.001", "null", "[]"]
+    bad_breaks = ["[45]", "[-10]", "[100000010]", "null", "[null]", "40", last_breaks(1_001)]
+    for bad in bad_differences.map(value => "\"min_difference\":{value}")
+        + bad_breaks.map(value => "\"breaks_m\":{value}") {
+      expect boss.patch("/routes/1", "\{{bad}}").status() == 400
+      expect boss.patch("/routes/1", "\{\"min_section_m\":30,{bad}}").status() == 400
+      expect boss.post("/routes", "\{\"name\":\"A2\",\"min_section_m\":30,{bad}}").status() == 400
     }
 
     for (changes, pair) in [
@@ -82,6 +139,7 @@ test "a bad setting gets 400, breaks that are too close get 409, and neither cha
       (`{"breaks_m":[40,40]}`, "40 m and 40 m"),
       (`{"breaks_m":[210,200,0,100,90]}`, "90 m and 100 m"),
       (`{"min_section_m":31}`, "40 m and 70 m"),
+      (`{"min_section_m":31,"min_difference":1}`, "40 m and 70 m"),
     ] {
       expect is_too_close(boss.patch("/routes/1", changes), pair)
     }

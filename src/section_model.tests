@@ -1,7 +1,8 @@
 // How a survey is sectioned, in slow words. It works in metres and thousandths, and shares no code
 // with the service. The method itself is the model in cuts.tests.
+import random
 import ./cuts
-import ./route_settings { Settings }
+import ./route_settings { Breaks, Settings }
 import ./sections
 import ./units { Measure, Roughness, Station }
 
@@ -30,8 +31,27 @@ fn Piece.cut_by_method(self, min_m: Int) -> List<Piece> {
   @cut_at(cuts.model(@levels, (min_m + 9) / 10))
 }
 
+// Finds the first of the closest pairs, joins it, and looks again.
+fn joined(take pieces: List<Piece>, least: Int) -> List<Piece> {
+  loop {
+    steps = List.filled_by(
+      pieces.size - 1,
+      at => (pieces[at].shown_mean() - pieces[at + 1].shown_mean()).abs(),
+    )
+    at = steps.find(steps.filter(step => step < least).min() else return pieces)
+      else panic("it's there")
+    later = pieces.remove(at + 1)
+    pieces[at].levels.extend(later.levels)
+  }
+}
+
 fn model(survey: Piece, settings: Settings) -> List<Piece> {
-  survey.stretches(settings).flat_map(stretch => stretch.cut_by_method(settings.min_section_m))
+  survey.stretches(settings).flat_map(stretch => {
+    first = stretch.cut_by_method(settings.min_section_m)
+    if settings.min_difference == 0 { return first }
+    second = first.flat_map(piece => piece.cut_by_method(settings.min_section_m))
+    joined(second, settings.min_difference.units)
+  })
 }
 
 fn check(survey: Piece, settings: Settings) {
@@ -61,10 +81,47 @@ test "any survey's sections agree with a slow model" (
   levels: Levels,
   start: Start,
   min_section_m: Minimum,
+  least: Level,
   breaks: List<Place>,
 ) {
   check(
     Piece { start_m: 10 * start, levels: levels.map(level => Int(level)) },
-    Settings { min_section_m, breaks_m: spaced(breaks.map(place => Int(place)), min_section_m) },
+    Settings {
+      min_section_m,
+      min_difference: Measure.units(least),
+      breaks_m: spaced(breaks.map(place => Int(place)), min_section_m),
+    },
+  )
+}
+
+test "so do those of every road of seven readings at three levels" {
+  breaks_m: Breaks = each([], [30], [20, 50])
+  for road in 0..3.pow(7) {
+    survey = Piece { start_m: 0, levels: List.filled_by(7, at => (road / 3.pow(at) % 3).pow(2)) }
+    for min_section_m in [10, 20] {
+      for least in 0..=4 {
+        check(survey, Settings { min_section_m, min_difference: Measure.units(least), breaks_m })
+      }
+    }
+  }
+}
+
+// Drawn roads are mostly too short for one join to lead to another.
+test "so do those of long, noisy roads" {
+  var rng = random.new(each(0..100))
+  var levels = List<Int>()
+  for _ in 0..12 {
+    level = rng.below(30)
+    for _ in 0..=rng.below(40) { levels.push(level + rng.below(10)) }
+  }
+
+  min_section_m = 1 + rng.below(50)
+  check(
+    Piece { start_m: 10 * rng.below(20), levels },
+    Settings {
+      min_section_m,
+      min_difference: Measure.units(1 + rng.below(12)),
+      breaks_m: spaced(List.filled_by(rng.below(8), _ => rng.below(300)), min_section_m),
+    },
   )
 }

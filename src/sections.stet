@@ -3,6 +3,7 @@ import json { Json }
 import sql { Row }
 import ./cumulative { is_turn }
 import ./cuts { is_near }
+import ./joins
 import ./route_settings { Settings }
 import ./units { Measure, Roughness, Station, max_readings, spacing_m }
 
@@ -59,7 +60,13 @@ pub fn split(readings: [Roughness], start_m: Station, settings: Settings) -> Lis
     }
   }
 
-  spec has_defaults = settings.breaks_m.is_empty()
+  // **Worth a cut.** Neighbors' means differ by the least difference, unless they meet at a break.
+  claim every at in 1..result.size {
+    settings.breaks_m.has(result[at].start_m)
+      or (result[at].mean.units - result[at - 1].mean.units).abs() >= settings.min_difference.units
+  }
+
+  spec has_defaults = settings.breaks_m.is_empty() and settings.min_difference == 0
 
   // **Only at turns.** By default, the road is cut only where the running sum changes direction.
   claim if has_defaults {
@@ -77,7 +84,12 @@ pub fn split(readings: [Roughness], start_m: Station, settings: Settings) -> Lis
 
   shortest = settings.min_section_m.ceil_div(spacing_m)
   edges = stretch_edges(readings.size, start_m, settings)
-  places = cuts.subdivide(readings, edges, shortest)
+  var places = cuts.subdivide(readings, edges, shortest)
+  if settings.min_difference > 0 {
+    finer = cuts.subdivide(readings, places, shortest)
+    places = joins.join_alike(readings, finer, edges, settings.min_difference.units)
+  }
+
   List.filled_by(places.size - 1, at => {
     part = readings[places[at]..places[at + 1]]
     Section {

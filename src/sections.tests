@@ -67,3 +67,10 @@ test "each stretch is cut about its own mean" {
   expect ends(road, 0, at_least(20)) == [40, 80]
   expect ends(road, 0, Settings { min_section_m: 20, breaks_m: [40] }) == [20, 40, 60, 80]
 }
+
+test "the largest survey is joined a pair at a time, in good time" {
+  readings = List<Roughness>.filled_by(max_readings, at => if at % 2 == 0 { 1 } else { 2 })
+  expect split(readings, 0, Settings { min_section_m: 10, min_difference: 1 }).size == max_readings
+  expect split(readings, 0, Settings { min_section_m: 10, min_difference: 1.001 })
+    == [Section { start_m: 0, end_m: 2_000_000, mean: 1.5, std_dev: 0.5 }]
+}
