@@ -242,5 +242,51 @@ pub Migrations is db.Schema {
           check (min_difference between 0 and 10000)
         """,
     ).block_rollback(),
+
+    // The revision of its route that a survey's sections were worked out under. An older build's
+    // job doesn't set it, so one that's still running leaves the work to a newer one.
+    db.step(
+      "add_survey_route_revision",
+      "alter table survey add column route_revision bigint not null default 0",
+    ),
+    db_rules.on_update(
+      "sections_follow_settings",
+      "survey",
+      """
+        new.status <> 'sectioned'
+          or new.route_revision = (select revision from route where id = new.route_id)
+        """,
+    ),
+    db_rules.on_update(
+      "new_settings_hide_sections",
+      "route",
+      """
+        new.revision = old.revision
+          or not exists (select 1 from survey where route_id = new.id and status = 'sectioned')
+        """,
+    ),
+    db_rules.on_update(
+      "sections_end_at_breaks",
+      "survey",
+      """
+        new.status <> 'sectioned' or not exists (
+          select place.at_m from route, unnest(route.breaks_m) as place (at_m)
+          where route.id = new.route_id
+            and least(place.at_m - new.start_m, new.end_m - place.at_m) >= route.min_section_m
+          except select start_m from section where survey_id = new.id)
+        """,
+    ),
+    db_rules.on_update(
+      "neighboring_sections_differ",
+      "survey",
+      """
+        new.status <> 'sectioned' or not exists (
+          select 1 from route, (
+            select start_m, abs(mean - lag(mean) over (order by start_m)) as step
+            from section where survey_id = new.id) as joint
+          where route.id = new.route_id
+            and joint.step < route.min_difference and joint.start_m <> all(route.breaks_m))
+        """,
+    ),
   ]
 }

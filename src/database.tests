@@ -6,6 +6,7 @@ import tasks
 import server/scenarios { kill, start, wait }
 import server/test_db
 import ./main as server
+import ./units
 import ./scene { set_up, try_begin, try_send, upload, with_server }
 
 with scenarios, Keys, KeyChecks = FakeKeys.with_keys([("DATABASE_URL", "".bytes)])
@@ -140,7 +141,7 @@ test "a survey isn't put on show while another program is taking one of its sect
         with db.Pool = db.new_pool(), db.Db = test_db.of_scene() {
           // At this level, only the trigger's hold on the survey's row keeps the two apart.
           db.read_committed(tx => {
-            tx.execute("update survey set status = 'sectioned' where id = 2")
+            tx.execute("update survey set status = 'sectioned', route_revision = 1 where id = 2")
           }) catch e {
             return some(e)
           }
@@ -173,6 +174,47 @@ test "a route's breaks are in order, with room for a section between them" {
   })
 }
 
+test "sections are on show only under the settings that they were worked out for" {
+  with_surveys(() => {
+    expect breaks("new_settings_hide_sections", "update route set min_difference = 1")
+    expect breaks("new_settings_hide_sections", "update route set breaks_m = array[120]")
+
+    expect refusal("update survey set status = 'sectioning' where id = 1") is none
+    expect refusal("update route set min_difference = 1") is none
+    expect breaks("sections_follow_settings", "update survey set status = 'sectioned' where id = 1")
+    expect refusal("update survey set status = 'sectioned', route_revision = 2 where id = 1")
+      is none
+  })
+}
+
+// Puts survey 1 back on show under these settings. Its means are 1 and 5, and meet at 120 m.
+fn refusal_under(min_m: Int, min_difference: units.Roughness, breaks_m: [Int]) -> Text? {
+  expect refusal("update survey set status = 'sectioning' where id = 1") is none
+  expect refusal("""
+    update route
+    set min_section_m = {min_m}, min_difference = {min_difference}, breaks_m = {breaks_m}::int8[]
+    """)
+    is none
+  refused = try refusal("""
+    update survey set status = 'sectioned', route_revision = (select revision from route where id = 1)
+    where id = 1
+    """)
+  "{refused.detail()}"
+}
+
+test "sections aren't put on show if one runs across a break, or two neighbors are alike" {
+  with_surveys(() => {
+    for break_m in [110, 130] {
+      expect refusal_under(10, 0, [break_m]) == "it broke the rule sections_end_at_breaks"
+      expect refusal_under(11, 0, [0, break_m, 500]) is none
+    }
+
+    expect refusal_under(20, 4, []) is none
+    expect refusal_under(20, 4.001, [100]) == "it broke the rule neighboring_sections_differ"
+    expect refusal_under(20, 4.001, [120]) is none
+  })
+}
+
 test "an admin is deleted only if a later one stays" {
   with_server(() => {
     _ = scene.add_engineer("eve")
@@ -195,6 +237,9 @@ test "a database from before these rules goes on with the surveys that it has" {
   settings: List<Text> = ["ADMIN_NAME=admin", "ADMIN_PASSWORD={scene.admin_password}"]
   test_db.run(server.main, steps, settings: settings, inserts: rows, () => {
     boss = scene.admin()
+    expect boss.get("/routes/1").body
+      == `{"id":1,"name":"A1","min_section_m":20,"min_difference":0.000,"breaks_m":[]}`
+    expect scene.spans_in(boss.get("/surveys/1/sections")) == "0-20 20-40"
     expect trips_trigger("delete from section")
     expect scene.try_set_minimum(boss, 30).status() == 200
     expect scene.spans(boss, 1) == "0-40"

@@ -73,7 +73,10 @@ fn save(_: Text, edit tx: Tx, survey_id: Int, outcome: Outcome) {
 
   tx.execute("delete from {access.sections_for_job()} where survey_id = {survey_id}")
   _ = tx.insert_all(access.sections_for_job().under_parent(survey_id), outcome.sections)
-  tx.save(access.surveys_for_job(), survey, Survey { ..survey, status: :sectioned })
+  tx.must_change("""
+    update {access.surveys_for_job()} set status = 'sectioned', route_revision = {outcome.revision}
+    where id = {survey_id}
+    """)
 }
 
 fn rules_for(edit tx: Tx, survey: Survey) -> Rules {
