@@ -37,6 +37,27 @@ test "a next from a survey's sections works only there, and only under its minim
   })
 }
 
+test "a next is refused once any setting has changed, but not if the same ones are sent" {
+  path = each("/surveys/1/sections", "/surveys/1/comparison/1")
+  with_server(() => {
+    (boss, truck) = scene.set_up()
+    id = upload(truck, "[1, 1, 5, 5, 1, 1, 5, 5]")
+    expect spans(boss, id) == "0-20 20-40 40-60 60-80"
+    var next = boss.get("{path}?limit=1").text_at("next")
+    expect boss.patch("/routes/1", `{"min_difference":0}`).status() == 200
+    expect scene.spans_in(boss.get("{path}?limit=1&after={next}")) == "20-40"
+
+    for changes in [`{"breaks_m":[30]}`, `{"min_difference":1}`, `{"breaks_m":[30,500]}`] {
+      _ = scene.sections_after(boss, changes, id)
+      refused = boss.get("{path}?after={next}")
+      expect refused.status() == 409 and refused.text_at("code") == "sections_changed"
+
+      next = boss.get("{path}?limit=1").text_at("next")
+      expect boss.get("{path}?after={next}").status() == 200
+    }
+  })
+}
+
 test "a next from a comparison works only on that survey with that baseline" {
   with_server(() => {
     (boss, truck) = scene.set_up()

@@ -1,5 +1,6 @@
 import csv
 import keys { FakeKeys }
+import tasks
 import server/scenarios { Reply }
 import ./scene { await_sections, sections_after, set_up, spans, spans_in, upload, with_server }
 
@@ -153,5 +154,43 @@ test "a bad setting gets 400, breaks that are too close get 409, and neither cha
     expect boss.patch("/routes/1", `{"min_section_m":60,"breaks_m":[40,100]}`).status() == 200
     most = boss.patch("/routes/1", "\{\"breaks_m\":{last_breaks(1_000)}}")
     expect most.int_at("breaks_m.size") == 1_000 and most.int_at("min_section_m") == 60
+  })
+}
+
+test "engineers who change different settings at once, as a survey completes, all get their way" {
+  set_time_limit(5m)
+  with_server(() => {
+    (boss, truck) = set_up()
+    road = "[1, 2, 2, 4, 8, 8, 8, 9]"
+    (first, second) = (upload(truck, road), scene.try_begin(truck, 1).int_at("id"))
+    _ = scene.try_send(truck, second, 0, road)
+    replies = simulate(only: [], () => tasks.map_index(4, at => match at {
+      0 => scene.try_complete(truck, second, 80)
+      1 => boss.patch("/routes/1", `{"min_section_m":10}`)
+      2 => boss.patch("/routes/1", `{"min_difference":1.5}`)
+      else => boss.patch("/routes/1", `{"breaks_m":[60]}`)
+    }))
+
+    expect replies.all(reply => reply.status() == 200)
+    for id in [first, second] { expect spans(boss, id) == "0-30 30-40 40-60 60-80" }
+  })
+}
+
+test "of a minimum and breaks that clash, and are sent at once, just one is taken" {
+  set_time_limit(5m)
+  with_server(() => {
+    (boss, truck) = set_up()
+    id = upload(truck, "[2, 2, 2, 2, 2, 2, 2, 2, 2, 2]")
+    (raised, broken) = simulate(
+      only: [],
+      () => tasks.all(
+        () => boss.patch("/routes/1", `{"min_section_m":31}`),
+        () => boss.patch("/routes/1", `{"breaks_m":[40,70]}`),
+      ),
+    )
+
+    (taken, refused) = if raised.status() == 200 { (raised, broken) } else { (broken, raised) }
+    expect is_too_close(refused, "40 m and 70 m") and boss.get("/routes/1").body == taken.body
+    expect spans(boss, id) == if raised.status() == 200 { "0-100" } else { "0-40 40-70 70-100" }
   })
 }

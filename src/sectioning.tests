@@ -74,14 +74,19 @@ test "whatever fails, a truck that retries gets each reading counted once, and i
   })
 }
 
-test "sections that were worked out for an earlier minimum aren't saved" {
+test "sections that were worked out for earlier settings aren't saved" {
+  (changes, expected) = each(
+    (`{"min_section_m":30}`, "0-40"),
+    (`{"min_difference":5}`, "0-40"),
+    (`{"breaks_m":[500]}`, "0-20 20-40"),
+  )
   with_server(() => {
     (boss, truck) = set_up()
     id = upload(truck, "[1, 1, 5, 5]")
     expect spans(boss, id) == "0-20 20-40"
     with db.Pool = db.new_pool(), db.Db = test_db.of_scene() {
       stale = work_out(id)
-      expect scene.try_set_minimum(boss, 30).status() == 200
+      expect boss.patch("/routes/1", changes).status() == 200
       kill()  // so that the new job doesn't get there first
       expect test_db.rows("select status from survey") == [[some("sectioning")]]
 
@@ -95,7 +100,7 @@ test "sections that were worked out for an earlier minimum aren't saved" {
     }
 
     start([])
-    expect spans(boss, id) == "0-40"
+    expect spans(boss, id) == expected
   })
 }
 
@@ -157,7 +162,17 @@ test "trucks that upload one route at once each get their own sections" {
 }
 
 type Minimum = Int where 1 <= it <= 60
-type Step = upload | set_minimum(Minimum) | pause | crash
+type Small = Int where 0 <= it <= 8
+type FewBreaks = List<Small> where it.size <= 3
+
+type Step =
+  | upload
+  | set_minimum(Minimum)
+  | set_difference(Small)
+  | set_breaks(FewBreaks)
+  | pause
+  | crash
+
 type Steps = List<Step> where it.size <= 12
 
 // One job more is work for nothing, and one fewer leaves a survey without its sections for good.
@@ -169,20 +184,41 @@ fn surveys_with_wrong_job_count() -> List<List<Text?>> {
     """)
 }
 
-test "after any steps, a survey has one job if it's waiting for its sections, and otherwise none" (
+// Expects a change to have been refused just if it would leave any two breaks too close.
+fn is_taken(reply: scenarios.Reply, min_m: Int, breaks_m: [units.Station]) -> Bool {
+  is_roomy = breaks_m.all(one => breaks_m.count(other => (one - other).abs() < min_m) == 1)
+  expect reply.status() == if is_roomy { 200 } else { 409 }
+  is_roomy
+}
+
+test "after any steps, a survey has one job if it's waiting, and otherwise the right sections" (
   steps: Steps,
 ) {
   set_time_limit(5m)
   road: List<Roughness> = [1, 1, 5, 5, 5, 1, 1, 1]
   with_server(() => {
     (boss, truck) = set_up()
-    var ids: List<Int> = [upload(truck, json.encode(road))], min_m: Minimum = 20
+    var ids: List<Int> = [upload(truck, json.encode(road))]
+    var settings = Settings { min_section_m: 20 }
     for step in steps {
       match step {
         :upload => ids.push(upload(truck, json.encode(road)))
-        :set_minimum(new_m) => {
-          expect scene.try_set_minimum(boss, new_m).status() == 200
-          min_m = new_m
+        :set_minimum(min_m) => {
+          reply = scene.try_set_minimum(boss, min_m)
+          if is_taken(reply, min_m, settings.breaks_m) {
+            settings = Settings { ..settings, min_section_m: min_m }
+          }
+        }
+        :set_difference(least) => {
+          expect boss.patch("/routes/1", "\{\"min_difference\":{least}}").status() == 200
+          settings = Settings { ..settings, min_difference: units.Measure.units(1_000 * least) }
+        }
+        :set_breaks(places) => {
+          breaks_m = places.map(place => units.Station(10 * place))
+          reply = boss.patch("/routes/1", "\{\"breaks_m\":{json.encode(breaks_m)}}")
+          if is_taken(reply, settings.min_section_m, breaks_m) {
+            settings = Settings { ..settings, breaks_m: breaks_m.sorted() }
+          }
         }
         :pause => wait(1s)
         :crash => {
@@ -192,11 +228,14 @@ test "after any steps, a survey has one job if it's waiting for its sections, an
       }
 
       expect surveys_with_wrong_job_count() == []
+      shown = boss.get("/surveys/{ids[0]}/sections")
+      expect shown.contains("not_sectioned")
+        or shown.json_at("items") == json.encode(sections.split(road, 0, settings))
     }
 
     for id in ids {
       expect await_sections(boss, id).json_at("items")
-        == json.encode(sections.split(road, 0, Settings { min_section_m: min_m }))
+        == json.encode(sections.split(road, 0, settings))
     }
 
     expect surveys_with_wrong_job_count() == []
