@@ -265,27 +265,31 @@ pub Migrations is db.Schema {
           or not exists (select 1 from survey where route_id = new.id and status = 'sectioned')
         """,
     ),
-    db_rules.on_update(
-      "sections_end_at_breaks",
-      "survey",
+
+    // This is a trigger because each step from db_rules that reads the sections costs something for
+    // each one that's saved or deleted. Two more doubled the time to replace the largest survey's.
+    db.step(
+      "sections_fit_settings",
       """
-        new.status <> 'sectioned' or not exists (
-          select place.at_m from route, unnest(route.breaks_m) as place (at_m)
-          where route.id = new.route_id
-            and least(place.at_m - new.start_m, new.end_m - place.at_m) >= route.min_section_m
-          except select start_m from section where survey_id = new.id)
-        """,
-    ),
-    db_rules.on_update(
-      "neighboring_sections_differ",
-      "survey",
-      """
-        new.status <> 'sectioned' or not exists (
-          select 1 from route, (
-            select start_m, abs(mean - lag(mean) over (order by start_m)) as step
-            from section where survey_id = new.id) as joint
-          where route.id = new.route_id
-            and joint.step < route.min_difference and joint.start_m <> all(route.breaks_m))
+        create function require_fitting_sections() returns trigger language plpgsql as $$
+        declare
+          settings route := (select route from route where id = new.route_id);
+        begin
+          if exists (
+              select at_m from unnest(settings.breaks_m) as at_m
+              where least(at_m - new.start_m, new.end_m - at_m) >= settings.min_section_m
+              except select start_m from section where survey_id = new.id)
+            or exists (
+              select 1 from (
+                select start_m, abs(mean - lag(mean) over (order by start_m)) as step
+                from section where survey_id = new.id) as joint
+              where step < settings.min_difference and start_m <> all(settings.breaks_m)) then
+            raise exception 'broke the rule %', tg_name;
+          end if;
+          return null;
+        end $$;
+        create trigger sections_fit_settings after update on survey for each row
+          when (new.status = 'sectioned') execute function require_fitting_sections()
         """,
     ),
   ]

@@ -187,31 +187,36 @@ test "sections are on show only under the settings that they were worked out for
   })
 }
 
-// Puts survey 1 back on show under these settings. Its means are 1 and 5, and meet at 120 m.
-fn refusal_under(min_m: Int, min_difference: units.Roughness, breaks_m: [Int]) -> Text? {
+const show_again: Sql = """
+  update survey set status = 'sectioned', route_revision = (select revision from route where id = 1)
+  where id = 1
+  """
+
+// Hides survey 1's sections, and sets these settings. Its means are 1 and 5, and meet at 120 m.
+fn set_settings(min_m: Int, min_difference: units.Roughness, breaks_m: [Int]) {
   expect refusal("update survey set status = 'sectioning' where id = 1") is none
   expect refusal("""
     update route
     set min_section_m = {min_m}, min_difference = {min_difference}, breaks_m = {breaks_m}::int8[]
     """)
     is none
-  refused = try refusal("""
-    update survey set status = 'sectioned', route_revision = (select revision from route where id = 1)
-    where id = 1
-    """)
-  "{refused.detail()}"
 }
 
 test "sections aren't put on show if one runs across a break, or two neighbors are alike" {
   with_surveys(() => {
     for break_m in [110, 130] {
-      expect refusal_under(10, 0, [break_m]) == "it broke the rule sections_end_at_breaks"
-      expect refusal_under(11, 0, [0, break_m, 500]) is none
+      set_settings(10, 0, [break_m])
+      expect trips_trigger("{show_again}")
+      set_settings(11, 0, [0, break_m, 500])
+      expect refusal("{show_again}") is none
     }
 
-    expect refusal_under(20, 4, []) is none
-    expect refusal_under(20, 4.001, [100]) == "it broke the rule neighboring_sections_differ"
-    expect refusal_under(20, 4.001, [120]) is none
+    set_settings(20, 4, [])
+    expect refusal("{show_again}") is none
+    set_settings(20, 4.001, [100])
+    expect trips_trigger("{show_again}")
+    set_settings(20, 4.001, [120])
+    expect refusal("{show_again}") is none
   })
 }
 
