@@ -1,4 +1,6 @@
 // The background job that sections a survey.
+import cores
+import error
 import sql { Row }
 import server/db { Tx }
 import server/jobs
@@ -52,9 +54,11 @@ fn work_out(survey_id: Int) -> Outcome {
     panic("a survey has a reading for every ten metres")
   }
 
+  // Joining a large survey's sections takes long enough to hold up the requests on this core.
+  found = cores.compute(() => sections.split(readings, survey.start_m, rules.settings))
   Outcome {
     revision: rules.revision,
-    sections: sections.split(readings, survey.start_m, rules.settings),
+    sections: found else fail error.new(503, "The sectioning was stopped."),
   }
 }
 

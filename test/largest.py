@@ -95,21 +95,51 @@ def patrolling(truck, route):
         patrol.result()
 
 
-def checked_sheet(admin, survey, thousandths, min_m):
+def checked_sheet(admin, survey, thousandths, min_m, least=0, breaks=frozenset()):
     """Checks a survey's sheet against its readings, and returns where its sections end."""
     wait_for("sectioning", lambda: ok("GET", f"/surveys/{survey}", admin)["status"] == "sectioned")
     status, text = call("GET", f"/surveys/{survey}/sections.csv", admin)
     assert status == 200, (status, text)
-    ends = [0]
+    ends, last_mean = [0], None
     for row in csv.DictReader(io.StringIO(text)):
         start, end = int(row["start_m"]), int(row["end_m"])
         assert start == ends[-1] and end - start >= min_m, row
         part = thousandths[start // 10 : end // 10]
         mean = (2 * sum(part) + len(part)) // (2 * len(part))
         assert int(row["mean"].replace(".", "")) == mean, row
+        assert start == 0 or start in breaks or abs(mean - last_mean) >= least, row
         ends.append(end)
-    assert ends[-1] == 10 * READINGS
+        last_mean = mean
+    assert ends[-1] == 10 * READINGS and breaks <= set(ends)
     return ends[1:]
+
+
+def check_settings(admin, truck):
+    """The largest survey has to be sectioned within seconds, whatever the settings."""
+    route = ok("POST", "/routes", admin, {"name": "A2", "min_section_m": 10, "min_difference": 1})["id"]
+    zigzag = [2000 if at % 2 else 1000 for at in range(READINGS)]
+    first = upload(truck, route, zigzag)
+    assert len(checked_sheet(admin, first, zigzag, 10, 1000)) == READINGS
+    ok("PATCH", f"/routes/{route}", admin, {"min_difference": 1.001})
+    assert checked_sheet(admin, first, zigzag, 10, 1001) == [2_000_000]
+    whole = {"start_m": 0, "end_m": 2_000_000, "mean": 1.5, "std_dev": 0.5}
+    assert ok("GET", f"/surveys/{first}/sections", admin)["items"] == [whole]
+
+    # The most breaks, first with nothing else left, and then with joins all over a noisy road.
+    breaks = list(range(1990, 1_990_001, 1990))
+    ok("PATCH", f"/routes/{route}", admin, {"breaks_m": breaks[::-1]})
+    assert checked_sheet(admin, first, zigzag, 10, 1001, set(breaks)) == breaks + [2_000_000]
+    noise = random.Random(2)
+    noisy = [noise.randint(0, 4000) for _ in range(READINGS)]
+    checked_sheet(admin, upload(truck, route, noisy), noisy, 10, 1001, set(breaks))
+
+    # The largest page of routes.
+    settings = {"min_section_m": 10, "breaks_m": list(range(100_000_000, 99_990_000, -10))}
+    for number in range(100):
+        ok("POST", "/routes", admin, {"name": f"B{number}", **settings})
+    after = ok("GET", "/routes?limit=2", admin)["next"]
+    listed = ok("GET", f"/routes?limit=100&after={after}", admin)["items"]
+    assert [len(each["breaks_m"]) for each in listed] == [1000] * 100
 
 
 def check():
@@ -143,6 +173,8 @@ def check():
     # This one page reads all of both surveys.
     changes = ok("GET", f"/surveys/{second}/comparison/{first}", admin)["items"]
     assert len(changes) == 400 and all(change["baseline_mean"] == 5000 for change in changes)
+
+    check_settings(admin, truck)
 
 
 settings = {**os.environ, "ADMIN_NAME": "admin", "ADMIN_PASSWORD": PASSWORD}
