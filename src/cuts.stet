@@ -11,6 +11,14 @@ pub spec fn is_division(places: [Int], size: Int, shortest: Int) -> Bool {
     and (every at in 1..places.size { places[at] - places[at - 1] >= min(shortest, size) })
 }
 
+// What holds of neighbors holds of any two places.
+pub proof fn all_are_apart(places: [Int], size: Int, shortest: Int) {
+  require is_division(places, size, shortest) and size >= 1 and shortest >= 1
+  claim every later in 0..places.size {
+    every at in 0..later { places[later] - places[at] >= min(shortest, size) }
+  }
+}
+
 // Cuts the road between each edge and the next as if it were a survey of its own. Returns the edges
 // and those cuts, in order.
 pub fn subdivide(readings: [Roughness], edges: [Int], shortest: Int) -> List<Int> {
@@ -19,14 +27,56 @@ pub fn subdivide(readings: [Roughness], edges: [Int], shortest: Int) -> List<Int
   claim is_division(result, readings.size, shortest)
   claim every edge in edges { result.has(edge) }
   claim if edges.size == 2 { result == boundaries(readings, shortest) }
+  claim never panics
 
+  // **Only at turns, and at every turn that fits,** of each part's own running sum.
+  claim every at in 1..edges.size {
+    is_cut_at_turns(readings, edges[at - 1], edges[at], result, shortest)
+  }
+
+  proof all_are_apart(edges, readings.size, shortest)
   var places: List<Int> = [0]
   for at in 1..edges.size {
+    invariant every done in 1..at {
+      is_cut_at_turns(readings, edges[done - 1], edges[done], places, shortest)
+    }
+
+    invariant places.size >= at and places[0] == 0 and places[places.size - 1] == edges[at - 1]
+    invariant places.size <= edges[at - 1] + 1
+    invariant every place in places { 0 <= place <= edges[at - 1] }
+    invariant every done in 1..places.size {
+      places[done] - places[done - 1] >= min(shortest, readings.size)
+    }
+
+    invariant every done in 0..at { places.has(edges[done]) }
+    invariant if at == 1 { places == [0] }
+    invariant if at == 2 and edges.size == 2 { places == boundaries(readings, shortest) }
+
     (from, to) = (edges[at - 1], edges[at])
     places.append(boundaries(readings[from..to], shortest)[1..].map(place => from + place))
   }
 
   places
+}
+
+// Whether each cut between two places is at a turn of that road's own running sum, and each of its
+// turns is nearer than the minimum to a cut or an end.
+spec fn is_cut_at_turns(
+  readings: [Roughness],
+  from: Int,
+  to: Int,
+  cuts: [Int],
+  shortest: Int,
+) -> Bool {
+  0 <= from < to <= readings.size
+    and (every cut in cuts {
+      if from < cut < to { is_turn(readings[from..to], cut - from) }
+    })
+    and (every place in 0..to - from {
+      if is_turn(readings[from..to], place) {
+        any cut in cuts { is_near(cut, from + place, shortest) }
+      }
+    })
 }
 
 // Returns the places where the sections meet, in order, with the survey's start and end.

@@ -2,8 +2,8 @@
 import json { Json }
 import sql { Row }
 import ./cumulative { is_turn }
-import ./cuts { is_near }
-import ./joins
+import ./cuts { is_division, is_near }
+import ./joins { shown_mean, step_between }
 import ./route_settings { Settings }
 import ./units { Measure, Roughness, Station, max_readings, spacing_m }
 
@@ -62,7 +62,7 @@ pub fn split(readings: [Roughness], start_m: Station, settings: Settings) -> Lis
 
   // **Worth a cut.** Neighbors' means differ by the least difference, unless they meet at a break.
   claim every at in 1..result.size {
-    settings.breaks_m.has(result[at].start_m)
+    is_break(settings, result[at].start_m)
       or (result[at].mean.units - result[at - 1].mean.units).abs() >= settings.min_difference.units
   }
 
@@ -82,14 +82,8 @@ pub fn split(readings: [Roughness], start_m: Station, settings: Settings) -> Lis
     }
   }
 
-  shortest = settings.min_section_m.ceil_div(spacing_m)
-  edges = stretch_edges(readings.size, start_m, settings)
-  var places = cuts.subdivide(readings, edges, shortest)
-  if settings.min_difference > 0 {
-    finer = cuts.subdivide(readings, places, shortest)
-    places = joins.join_alike(readings, finer, edges, settings.min_difference.units)
-  }
-
+  places = section_edges(readings, start_m, settings)
+  proof cuts.all_are_apart(places, readings.size, settings.min_section_m.ceil_div(10))
   List.filled_by(places.size - 1, at => {
     part = readings[places[at]..places[at + 1]]
     Section {
@@ -101,12 +95,79 @@ pub fn split(readings: [Roughness], start_m: Station, settings: Settings) -> Lis
   })
 }
 
+spec fn is_break(settings: Settings, at_m: Int) -> Bool {
+  any break_m in settings.breaks_m { break_m == at_m }
+}
+
+// Returns the places where a survey's sections meet, in order, with its start and end.
+fn section_edges(readings: [Roughness], start_m: Station, settings: Settings) -> List<Int> {
+  require 1 <= readings.size <= max_readings
+  claim is_division(result, readings.size, settings.min_section_m.ceil_div(10))
+  claim has_breaks(result, readings.size, start_m, settings)
+  claim every at in 1..result.size - 1 {
+    is_break(settings, start_m + 10 * result[at])
+      or step_between(readings, result[at - 1], result[at], result[at + 1])
+        >= settings.min_difference.units
+  }
+
+  claim if settings.breaks_m.is_empty() and settings.min_difference == 0 {
+    result == cuts.boundaries(readings, settings.min_section_m.ceil_div(10))
+  }
+
+  claim never panics
+  claim terminates
+
+  shortest = settings.min_section_m.ceil_div(spacing_m)
+  edges = stretch_edges(readings.size, start_m, settings)
+  places = cuts.subdivide(readings, edges, shortest)
+  if settings.min_difference == 0 { return places }
+
+  finer = cuts.subdivide(readings, places, shortest)
+  proof cuts.all_are_apart(finer, readings.size, shortest)
+  joins.join_alike(readings, finer, edges, settings.min_difference.units)
+}
+
+// Whether these places include each break that's far enough from both ends of a survey.
+spec fn has_breaks(places: [Int], size: Int, start_m: Int, settings: Settings) -> Bool {
+  every break_m in settings.breaks_m {
+    if settings.min_section_m <= break_m - start_m <= 10 * size - settings.min_section_m {
+      places.has((break_m - start_m) / 10)
+    }
+  }
+}
+
 // Returns the places where a survey's stretches meet, in order, with its start and end.
 fn stretch_edges(size: Size, start_m: Station, settings: Settings) -> List<Int> {
   require 1 <= size <= max_readings
+  claim is_division(result, size, settings.min_section_m.ceil_div(10))
+  claim has_breaks(result, size, start_m, settings)
+  claim every edge in result {
+    edge == 0 or edge == size or is_break(settings, start_m + 10 * edge)
+  }
+
+  claim if settings.breaks_m.is_empty() { result.size == 2 }
+  claim never panics
 
   var edges: List<Int> = [0]
-  for break_m in settings.breaks_m {
+  for at, break_m in settings.breaks_m {
+    spec shortest = settings.min_section_m.ceil_div(10)
+
+    invariant 1 <= edges.size <= at + 1 and edges[0] == 0
+    invariant every edge in edges {
+      edge == 0 or (0 < edge <= size - shortest and is_break(settings, start_m + 10 * edge))
+    }
+
+    invariant every done in 1..edges.size { edges[done] - edges[done - 1] >= shortest }
+    invariant edges[edges.size - 1] == 0
+      or (at > 0 and start_m + 10 * edges[edges.size - 1] <= settings.breaks_m[at - 1])
+    invariant every done in 0..at {
+      if settings.min_section_m
+          <= settings.breaks_m[done] - start_m
+          <= 10 * size - settings.min_section_m {
+        edges.has((settings.breaks_m[done] - start_m) / 10)
+      }
+    }
+
     along_m = break_m - start_m
     if settings.min_section_m <= along_m <= spacing_m * size - settings.min_section_m {
       edges.push(along_m / spacing_m)
@@ -150,7 +211,7 @@ spec fn is_spread(shown: Measure, readings: [Roughness]) -> Bool {
 // To the nearest thousandth, with a half rounded up.
 pub fn mean(readings: [Roughness]) -> Measure {
   require 1 <= readings.size <= max_readings
-  claim is_mean(result, readings)
+  claim is_mean(result, readings) and result.units == shown_mean(readings)
   claim never panics
 
   Measure.units(readings.sum(reading => reading.units)).div(readings.size, :half_up)
