@@ -92,18 +92,9 @@ pub fn Chain.places(self) -> List<Int> {
   var found = List<Int>()
   for place, is_cut in @is_cut {
     invariant every done in found { 0 <= done < place and @is_cut[done] }
-    invariant every done in 0..place {
-      if @is_cut[done] { found.has(done) }
-    }
 
     invariant if place == 0 { found.size == 0 } else { found.size >= 1 and found[0] == 0 }
     invariant if 0 < place < @is_cut.size { @after[found[found.size - 1]] >= place }
-    invariant if place == @is_cut.size { found[found.size - 1] == place - 1 }
-    invariant every at in 1..found.size {
-      found[at - 1] < found[at]
-        and @after[found[at - 1]] == found[at]
-        and @before[found[at]] == found[at - 1]
-    }
 
     if is_cut { found.push(place) }
   }

@@ -44,9 +44,6 @@ pub fn subdivide(readings: [Roughness], edges: [Int], shortest: Int) -> List<Int
     invariant places.size >= at and places[0] == 0 and places[places.size - 1] == edges[at - 1]
     invariant places.size <= edges[at - 1] + 1
     invariant every place in places { 0 <= place <= edges[at - 1] }
-    invariant every done in 1..places.size {
-      places[done] - places[done - 1] >= min(shortest, readings.size)
-    }
 
     invariant every done in 0..at { places.has(edges[done]) }
     invariant if at == 1 { places == [0] }

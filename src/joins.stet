@@ -145,12 +145,7 @@ fn Totals.of(readings: [Roughness]) -> Totals {
   claim never panics
 
   var sums: List<Int> = [0]
-  for at, reading in readings {
-    invariant sums.size == at + 1
-    invariant every place, sum in sums { sum == readings[..place].sum(done => done.units) }
-
-    sums.push(sums[at] + reading.units)
-  }
+  for at, reading in readings { sums.push(sums[at] + reading.units) }
 
   Totals { readings, sums }
 }

@@ -150,23 +150,8 @@ fn stretch_edges(size: Size, start_m: Station, settings: Settings) -> List<Int> 
 
   var edges: List<Int> = [0]
   for at, break_m in settings.breaks_m {
-    spec shortest = settings.min_section_m.ceil_div(10)
-
-    invariant 1 <= edges.size <= at + 1 and edges[0] == 0
-    invariant every edge in edges {
-      edge == 0 or (0 < edge <= size - shortest and is_break(settings, start_m + 10 * edge))
-    }
-
-    invariant every done in 1..edges.size { edges[done] - edges[done - 1] >= shortest }
     invariant edges[edges.size - 1] == 0
       or (at > 0 and start_m + 10 * edges[edges.size - 1] <= settings.breaks_m[at - 1])
-    invariant every done in 0..at {
-      if settings.min_section_m
-          <= settings.breaks_m[done] - start_m
-          <= 10 * size - settings.min_section_m {
-        edges.has((settings.breaks_m[done] - start_m) / 10)
-      }
-    }
 
     along_m = break_m - start_m
     if settings.min_section_m <= along_m <= spacing_m * size - settings.min_section_m {
@@ -228,6 +213,8 @@ fn std_dev(readings: [Roughness]) -> Measure {
   for at, reading in readings {
     // Both sums are exact, and the variance that they give is never negative.
     invariant total == readings[..at].sum(done => done.units)
+
+    // The proof doesn't need this one, but it says what `squares` holds.
     invariant squares == readings[..at].sum(done => done.units * done.units)
     invariant at * squares >= total * total and 0 <= squares <= at * 100_000_000_000_000
 
