@@ -43,7 +43,7 @@ pub fn join_alike(readings: [Roughness], places: [Int], edges: [Int], least: Int
       edges.has(places[done]) or is_queued(queue.items(), readings, chain, places[done])
     }
 
-    if not fixed.has(place) { queue.push(joint_at(totals, chain, place), goes_first) }
+    if not fixed.has(place) { enqueue(edit queue, totals, chain, place) }
   }
 
   while queue.pop(goes_first) is some(joint) and joint.step < least {
@@ -73,29 +73,17 @@ pub fn join_alike(readings: [Roughness], places: [Int], edges: [Int], least: Int
     if not chain.is_cut[joint.place] or joint != joint_at(totals, chain, joint.place) { continue }
 
     (from, to) = (chain.before[joint.place], chain.after[joint.place])
-    spec waiting = queue.items()
-    prove every place in 1..readings.size {
-      if chain.is_cut[place] and not edges.has(place) and place != joint.place {
-        is_queued(waiting, readings, chain, place)
-      }
-    }
-
     chain.remove(joint.place)
+
+    // A join changes the step at only the two cuts beside it.
     prove every place in 1..readings.size {
       if chain.is_cut[place] and not edges.has(place) and place != from and place != to {
-        is_queued(waiting, readings, chain, place)
+        is_queued(queue.items(), readings, chain, place)
       }
     }
 
-    if not fixed.has(from) { queue.push(joint_at(totals, chain, from), goes_first) }
-    prove every queued in waiting { queue.items().has(queued) }
-    prove edges.has(from) or is_queued(queue.items(), readings, chain, from)
-    spec more = queue.items()
-    if not fixed.has(to) { queue.push(joint_at(totals, chain, to), goes_first) }
-    prove every queued in more { queue.items().has(queued) }
-    prove every queued in waiting { queue.items().has(queued) }
-    prove edges.has(from) or is_queued(queue.items(), readings, chain, from)
-    prove edges.has(to) or is_queued(queue.items(), readings, chain, to)
+    if not fixed.has(from) { enqueue(edit queue, totals, chain, from) }
+    if not fixed.has(to) { enqueue(edit queue, totals, chain, to) }
   }
 
   chain.places()
@@ -115,16 +103,27 @@ pub spec fn step_between(readings: [Roughness], from: Int, place: Int, to: Int) 
 }
 
 spec fn is_queued(queue: [Joint], readings: [Roughness], chain: Chain, place: Int) -> Bool {
+  opaque
   0 <= place < chain.is_cut.size and any joint in queue {
     joint.place == place
       and joint.step == step_between(readings, chain.before[place], place, chain.after[place])
   }
 }
 
-// The sum of the readings before each place, so that a mean takes no longer for a long section.
-type Totals { readings: [Roughness], sums: List<Int> }
-  claim @readings.size <= max_readings and @sums.size == @readings.size + 1
-  claim every place, sum in @sums { sum == @readings[..place].sum(reading => reading.units) }
+fn enqueue(edit queue: Heap<Joint>, totals: Totals, chain: Chain, place: Int) {
+  require chain.is_cut.size == totals.sums.size
+  require 0 < place < totals.readings.size and chain.is_cut[place]
+  claim if is_heap((old queue).items(), goes_first) { is_heap(queue.items(), goes_first) }
+  claim queue.size == (old queue).size + 1
+  claim every joint in queue.items() { joint.place == place or (old queue).items().has(joint) }
+  claim every other in 0..chain.is_cut.size {
+    if other == place or is_queued((old queue).items(), totals.readings, chain, other) {
+      is_queued(queue.items(), totals.readings, chain, other)
+    }
+  }
+
+  queue.push(joint_at(totals, chain, place), goes_first)
+}
 
 fn joint_at(totals: Totals, chain: Chain, place: Int) -> Joint {
   require chain.is_cut.size == totals.sums.size
@@ -138,6 +137,11 @@ fn joint_at(totals: Totals, chain: Chain, place: Int) -> Joint {
   after = totals.mean(place, chain.after[place])
   Joint { step: (after - before).abs(), place }
 }
+
+// The sum of the readings before each place, so that a mean takes no longer for a long section.
+type Totals { readings: [Roughness], sums: List<Int> }
+  claim @readings.size <= max_readings and @sums.size == @readings.size + 1
+  claim every place, sum in @sums { sum == @readings[..place].sum(reading => reading.units) }
 
 fn Totals.of(readings: [Roughness]) -> Totals {
   require readings.size <= max_readings
