@@ -30,6 +30,39 @@ With the same ADMIN_PASSWORD in another shell, this takes one survey from a truc
 
 The sheet has two sections: 0 to 40 m with a mean of 1.500, and 40 to 70 m with a mean of 6.000.
 
+## A route's settings
+| Setting | What it is | Default |
+|-|-|-|
+| `min_section_m` | The minimum length of a section, in whole metres from 1 | None |
+| `min_difference` | The least difference in roughness that's worth a cut, from 0 to 10,000 with up to three places | 0, which turns it off |
+| `breaks_m` | Up to 1,000 places where a section has to end, such as bridges and district lines. Each is a multiple of 10, up to 100,000,000. Send them in any order | `[]` |
+
+A survey is sectioned in these steps:
+1. It's divided into stretches at the breaks, apart from any that's outside it or nearer than the
+   minimum to one of its ends.
+2. The method cuts each stretch about its own mean. If `min_difference` is 0, that's all.
+3. It cuts each of those sections once more, about that section's own mean.
+4. Within each stretch, the two neighbors whose shown means differ least are joined, for as long as
+   they differ by less than `min_difference`. Of equal pairs, the earlier goes first.
+
+With a minimum of 20 m, the readings 1, 1, 2, 2, 8, 8, 9, 9 give these:
+
+| `min_difference` | `breaks_m` | Sections, with their means |
+|-|-|-|
+| 0 | `[]` | 0–40 (1.5), 40–80 (8.5) |
+| 1 | `[]` | 0–20 (1), 20–40 (2), 40–60 (8), 60–80 (9) |
+| 10 | `[]` | 0–80 (5) |
+| 10 | `[40]` | 0–40 (1.5), 40–80 (8.5) |
+
+    api $admin /routes/1 -X PATCH --json '{"min_difference": 10, "breaks_m": [40]}'
+
+A PATCH keeps the settings that it leaves out, and a list replaces the old one. A bad value or a null
+gets 400. A request that would leave two breaks nearer to each other than the minimum gets 409
+`breaks_too_close`, which names them.
+
+When you upgrade from a build without these settings, stop its copies. They can no longer save
+sections, and won't start again.
+
 ## Handing over to a new admin
 Do this when an admin leaves, or their password is lost or stolen.
 1. Start the server with a new ADMIN_NAME and ADMIN_PASSWORD. The name has to be one that no engineer
@@ -53,8 +86,8 @@ If a page of sections or of a comparison gets 409 `sections_changed`, begin agai
 | Anyone | `POST /login` `{name, password}` | Replies with a `token` |
 | | `GET /healthz` | Says that the server is up |
 | Engineer | `POST /logout`, `POST /password` `{password, new_password}` | Ends the session. A new password gets a new `token` |
-| | `POST /routes` `{name, min_section_m}`, `GET /routes`, `GET /routes/:id` | Adds and reads routes |
-| | `PATCH /routes/:id` `{min_section_m}` | Sets the minimum, and sections the route's surveys again |
+| | `POST /routes` `{name, min_section_m, min_difference, breaks_m}`, `GET /routes`, `GET /routes/:id` | Adds and reads routes |
+| | `PATCH /routes/:id` `{min_section_m, min_difference, breaks_m}` | Sets one or more, and sections the route's surveys again if any has changed |
 | | `GET /routes/:id/surveys`, `GET /surveys/:id` | Surveys, latest first, each `uploading`, `sectioning` or `sectioned` |
 | | `GET /surveys/:id/sections`, `GET /surveys/:id/sections.csv` | Each section's start, end, mean and standard deviation |
 | | `GET /surveys/:id/comparison/:baseline_id` | Both surveys' means over each of the first one's sections, and the change |
@@ -69,41 +102,62 @@ If a page of sections or of a comparison gets 409 `sections_changed`, begin agai
 
 ## Limits
 The method cuts only where the running sum changes direction, which is where the readings cross the
-survey's mean. So:
+stretch's mean. So while `min_difference` is 0:
 - A step on one side of the mean, such as from rough to rougher, isn't cut.
 - Sections that are alike aren't merged. Noise about the mean gives many of near the minimum length.
 - Readings that equal the mean stay with the section before. Equal stretches at 1, 3 and 5 give two
   sections, the first with a mean of 2.
 
+A `min_difference` helps with all three, but:
+- The road is cut only twice over, so a step that's on one side of the mean both times is still
+  missed. Eight equal steps that rise from 1 to 8 give at most four sections.
+- One that's small beside the noise can give more sections than 0 does, since the second cut adds some.
+- Joining goes by the means alone, and not by the spreads. It never moves a cut, and a road that
+  drifts slowly may become one section whose ends differ by more than `min_difference`.
+
+Sections that meet at a break may be alike. A new break can move the cuts anywhere in the stretch that
+it divides, and a section does run across one that's nearer than the minimum to an end of the survey.
+
 There's no limit on what a truck stores, and nothing is deleted, not even an upload that's
 abandoned. If a faulty truck or a stolen key is filling the disk, the remedy is to revoke its key.
 
 ## What's proved, and what's tested
-**Proved,** of the sections that are worked out from any survey's readings and any minimum length:
+**Proved,** of the sections that are worked out from any survey's readings under any settings:
 - They cover the survey from end to end, with no gaps or overlaps, and each has whole readings.
 - None is shorter than the minimum, unless the whole survey is, and then there's just one.
-- The road is cut only where the running sum changes direction. Such a turn is passed over only if
-  it's nearer than the minimum to a cut or an end.
-- The cumulative differences, scaled by the count of readings, return exactly to zero.
+- None runs across a break that's at least the minimum from both ends of the survey.
+- Two neighbors' shown means differ by at least `min_difference`, unless they meet at a break.
+- Each use of the method cuts its piece of road only where that piece's running sum changes
+  direction. Such a turn is passed over only if it's nearer than the minimum to a cut or an end. With
+  no breaks and a `min_difference` of 0, that holds of the finished sections and the whole survey's sum.
+- In each use, the cumulative differences, scaled by the count of readings, return exactly to zero.
+- Joining only takes cuts away.
 - Each has the mean and the standard deviation of its own readings, rounded to the nearest thousandth.
 - Working them out always ends, and never overflows or panics. How long it takes, and how much
   memory, isn't proved.
 
+With a setting on, it's only tested that the four steps are all taken, in order, and that just the
+right neighbors are joined. Joining too many would break none of the above.
+
 The compiler checks that sectioning uses no clock, randomness or saved state, so the same readings
-and minimum give the same boundaries. These proofs begin with the readings in memory, and end with
+and settings give the same boundaries. These proofs begin with the readings in memory, and end with
 the sections in memory. Loading, saving and sending them is only tested, but for the checks below.
 
 **Also proved:**
 - A comparison's row covers just the part of its section for which both surveys' readings were
   loaded. It has both means over that part, and their difference, which is zero if the readings are
   the same. Finding the right sections and readings is only tested.
-- The check of a page's `next` passes it on the list that it was issued for, under the same minimum.
-  It refuses it with 400 on any other list, and with 409 on its own under another minimum. That the
-  routes give it the right list and minimum, and so that their pages fit together, is only tested.
+- The check of a page's `next` passes it on the list that it was issued for, under the same revision
+  of the route's settings. It refuses it with 400 on any other list, and with 409 on its own under
+  another revision. That each change makes a new revision, that the routes give the check the right
+  list and revision, and so that their pages fit together, is only tested.
 
 **Checked at run time,** by the database, whichever route, job or other program writes. It refuses:
-- to mark a survey as sectioned if its saved sections leave a gap, overlap or are too short
-- to change, delete or add to the sections of a sectioned survey, or to take a new minimum that leaves
+- to mark a survey as sectioned if its saved sections leave a gap, overlap, are too short, run
+  across a break that counts, or differ too little
+- to mark it so under an earlier revision of its route's settings
+- to give a route breaks that are nearer to each other than its minimum
+- to change, delete or add to the sections of a sectioned survey, or to take new settings that leave
   them on show
 - to change or delete a reading, or to add one to a completed survey
 - to complete a survey that doesn't have exactly one reading for each ten metres
@@ -114,9 +168,11 @@ It doesn't check that a saved section's cuts, mean and spread agree with the rea
 alter the tables can turn these checks off.
 
 **Only tested:**
-- Which of two close turns is kept, against a slow model.
+- Which of two close turns is kept, and the sections under drawn settings, against slow models.
+- Which settings are refused. That the sections on show follow the route's settings, through drawn
+  changes and crashes, and when engineers change them at the same moment.
 - The sections and comparisons that are sent, for drawn pairs of surveys, starts, minimums and page
-  sizes. Pages that are read as the minimum changes. The sheet.
+  sizes. Pages that are read as the settings change. The sheet.
 - Uploads, against a model, and that every completed survey gets its sections, through retries, races
   and crashes. That an `Idempotency-Key` begins one survey, even if its truck gets a new key.
 - That a waiting survey has just one job, and that a slow write isn't undone by another and doesn't
@@ -130,4 +186,4 @@ alter the tables can turn these checks off.
 - That a truck can't tell what another has measured, and that a truck's key and the admin's password
   aren't logged or saved as they are.
 - The largest survey, which test/largest.py runs through the built program while another truck is
-  uploading.
+  uploading, and with the most cuts, joins and breaks.

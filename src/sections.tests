@@ -68,6 +68,13 @@ test "each stretch is cut about its own mean" {
   expect ends(road, 0, Settings { min_section_m: 20, breaks_m: [40] }) == [20, 40, 60, 80]
 }
 
+test "a least difference cuts the road twice over, and no more" {
+  with_least = Settings { min_section_m: 20, min_difference: 1 }
+  expect ends([1, 1, 2, 2, 8, 8, 9, 9], 0, with_least) == [20, 40, 60, 80]
+  stairs = List<Roughness>.filled_by(16, at => Measure.units(1_000 * (1 + at / 2)))
+  expect ends(stairs, 0, with_least) == [40, 80, 120, 160]
+}
+
 test "the largest survey is joined a pair at a time, in good time" {
   readings = List<Roughness>.filled_by(max_readings, at => if at % 2 == 0 { 1 } else { 2 })
   expect split(readings, 0, Settings { min_section_m: 10, min_difference: 1 }).size == max_readings
