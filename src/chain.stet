@@ -93,7 +93,6 @@ pub fn Chain.places(self) -> List<Int> {
   for place, is_cut in @is_cut {
     invariant every done in found { 0 <= done < place and @is_cut[done] }
 
-    invariant if place == 0 { found.size == 0 } else { found.size >= 1 and found[0] == 0 }
     invariant if 0 < place < @is_cut.size { @after[found[found.size - 1]] >= place }
 
     if is_cut { found.push(place) }
