@@ -1,11 +1,18 @@
 # Notes
 
 ## Open questions
-None.
+**May a trimmed section be shorter than the minimum, or be too like its neighbor?** The ticket for
+`from_m` and `to_m` trims every section that runs past them, and doesn't mention rules 2 and 13, which
+that can break. With a minimum of 20 m, `from_m=30` would leave just 10 m of the section 0–40. None of
+its cases does this. The rules are kept, so such a section is shown whole, and its row has road that's
+outside the part. That will be common where sections are near the minimum length. If planners would
+rather have the short row, rules 2 and 13 need an exception for a part's two ends.
 
 ## Rules that must always hold
 1. A survey's sections cover the surveyed route exactly, end to end, with no gaps or overlaps. That
-   holds whatever the route's settings, and when they're read a page at a time.
+   holds whatever the route's settings, and when they're read a page at a time. If I ask for a part,
+   every ten metres that was surveyed in it is in exactly one row, and the list and the sheet have the
+   same rows.
 2. No section that I'm shown is shorter than the route's minimum length, unless the whole survey is.
 3. Each use of the method cuts its road only where the running sum changes direction, and cuts at
    every such place unless that would make a section too short.
@@ -27,6 +34,9 @@ None.
 14. No section runs across a break that's at least the minimum length from both ends of its survey.
 15. I'm never shown sections that were worked out under settings other than the route's, even if
     engineers change them at the same moment.
+16. Each row of a part has the mean and the standard deviation of just the readings from its start to
+    its end.
+17. Asking for a part changes nothing that's saved.
 
 ## Other rules
 - An admin's `role` is a number from 1, and is higher for one who was added later. Those from before
@@ -62,10 +72,17 @@ None.
   the page before it was read, even if that was undone. The reader then begins again from the first
   page.
 - A `next` works only on the list that it came from: the routes, the trucks, one route's surveys, one
-  survey's sections, or the comparison of one survey with one baseline. Any other list gives 400,
-  whatever the settings are, but a 404 or a 409 for what's missing or isn't ready comes first. A
-  `next` from a build before this rule gets 400 too, and so does one for sections or a comparison from
-  a build before routes had breaks. `limit` may differ from page to page.
+  survey's sections, one part of those, or the comparison of one survey with one baseline. Any other
+  list gives 400, whatever the settings are, but a 404 or a 409 for what's missing or isn't ready comes
+  first. A `next` from a build before this rule gets 400 too, and so does one for sections or a
+  comparison from a build before routes had breaks. `limit` may differ from page to page.
+- Two parts are the same list if they have the same surveyed road, so one that has all of the survey
+  is the whole list.
+- An empty `from_m` or `to_m` gets 400. A 400 for either comes before a 404 or a 409.
+- A section at the end of a part is shown whole if what's left of it would be shorter than the minimum,
+  unless the whole survey is. Then it's also shown whole if its trimmed mean would differ from the next
+  row's by less than `min_difference`, unless they meet at a break. If both of those rows would be
+  trimmed, both are shown whole.
 - The spread is the population's standard deviation. It and the mean are rounded to three places,
   with a half rounded up. A comparison's change is the difference of the two rounded means.
 - A batch can't leave a gap. It may repeat road that was sent before only with the same readings.
