@@ -2,7 +2,7 @@ import json
 import keys { FakeKeys }
 import server/scenarios { TestClient }
 import ./route_settings { Settings }
-import ./scene { await_sections, set_up, try_set_minimum, upload, with_server }
+import ./scene { await_sections, read_pages, set_up, try_set_minimum, upload, with_server }
 
 with scenarios, Keys, KeyChecks = FakeKeys.with_keys([("DATABASE_URL", "".bytes)])
 
@@ -41,20 +41,6 @@ fn model(all_sections: [Section], run: Run, baseline: Run) -> List<Change> {
   }
 
   rows
-}
-
-data Listed<T> { items: List<T>, next: Text? }
-Listed<T: Json> is Json
-
-// Follows a list to its end. Only its last page may be short.
-fn read_pages<T: Json + Owned + Copy>(engineer: TestClient, path: Str, limit: Int) -> List<T> {
-  var items = List<T>(), after = ""
-  loop {
-    page = json.decode<Listed<T>>(engineer.get("{path}?limit={limit}&after={after}").body)
-    expect page.items.size == limit or (page.items.size < limit and page.next is none)
-    items.extend(page.items)
-    after = page.next else return items
-  }
 }
 
 type Near = Int where 0 <= it <= 6

@@ -11,6 +11,7 @@ pub type Listing =
   | trucks
   | surveys(route_id: Int)
   | sections(survey_id: Int)
+  | part(survey_id: Int, from_m: Int, to_m: Int)
   | comparison(survey_id: Int, baseline_id: Int)
 
 // Reads the page that a client asked for. revision is none if no setting affects the list.
@@ -35,6 +36,7 @@ fn Listing.label(self) -> Text {
     :trucks => "trucks"
     :surveys(route_id) => "surveys_{route_id}"
     :sections(survey_id) => "sections_of_{survey_id}"
+    :part(survey_id, from_m, to_m) => "part_of_{survey_id}_{from_m}_{to_m}"
     :comparison(survey_id, baseline_id) => "comparison_of_{survey_id}_{baseline_id}"
   }
 }

@@ -12,6 +12,7 @@ import server/verbs { Verbs }
 import ./access { Engineer }
 import ./comparison { Change, SharedRoad }
 import ./cursors
+import ./parts { Bounds, Part }
 import ./sections { Section }
 import ./surveys { Survey }
 import ./units { Revision, Roughness }
@@ -38,9 +39,27 @@ fn find_sectioned(engineer: Engineer, edit tx: Tx, id: Int) -> Survey {
   survey
 }
 
-fn list_sections(engineer: Engineer, edit tx: Tx, id: Int, paging: Paging) -> Page<Section> {
+fn list_sections(
+  engineer: Engineer,
+  edit tx: Tx,
+  id: Int,
+  bounds: Bounds,
+  paging: Paging,
+) -> Page<Section> {
   survey = find_sectioned(engineer, edit tx, id)
-  page_of_sections(engineer, edit tx, :sections(id), survey, access.sections(engineer), paging)
+  part = bounds.part_of(survey)
+  listing: cursors.Listing = if part.is_all_of(survey) {
+    :sections(id)
+  } else {
+    :part(id, part.from_m, part.to_m)
+  }
+
+  page_of_sections(engineer, edit tx, listing, survey, sections_in(engineer, part), paging)
+}
+
+// Leaves out a section that only touches the part.
+fn sections_in(engineer: Engineer, part: Part) -> sql.Rows<access.Sections> {
+  access.sections(engineer).where("end_m > {part.from_m} and start_m < {part.to_m}")
 }
 
 // Returns a page of those of the rows that are the survey's.
@@ -60,12 +79,18 @@ fn page_of_sections(
 }
 
 // A long sheet takes a while to write, so that's done off the core, with no connection held.
-fn download_sections(engineer: Engineer, request: http.Request, id: Int) -> http.Response {
+fn download_sections(
+  engineer: Engineer,
+  request: http.Request,
+  id: Int,
+  bounds: Bounds,
+) -> http.Response {
   (survey, route_name, all_sections) = db.snapshot(tx => {
     found = find_sectioned(engineer, edit tx, id)
     name = tx.one<Text>("select name from {access.routes(engineer)} where id = {found.route_id}")
+    part = bounds.part_of(found)
     rows = tx.all<Section>(
-      "select * from {access.sections(engineer)} where survey_id = {id} order by start_m"
+      "select * from {sections_in(engineer, part)} where survey_id = {id} order by start_m"
     )
     (found, row.required(name), rows)
   })

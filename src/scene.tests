@@ -1,6 +1,6 @@
 // What the scenes share. A scene runs the real server beside an empty database, on a simulated
 // network and clock.
-import json
+import json { Json }
 import server/db { Schema }
 import server/scenarios { Reply, TestClient, anonymous, as_user, becomes_true }
 import server/test_db
@@ -125,6 +125,21 @@ pub fn spans_in(page: Reply) -> Text {
       "{page.int_at("items.{at}.start_m")}-{page.int_at("items.{at}.end_m")}"
     })
     .join(" ")
+}
+
+data Listed<T> { items: List<T>, next: Text? }
+Listed<T: Json> is Json
+
+// Follows a list to its end. Only its last page may be short.
+pub fn read_pages<T: Json + Owned + Copy>(engineer: TestClient, path: Str, limit: Int) -> List<T> {
+  first_page = if path.has('?') { "{path}&limit={limit}" } else { "{path}?limit={limit}" }
+  var items = List<T>(), after = ""
+  loop {
+    page = json.decode<Listed<T>>(engineer.get("{first_page}&after={after}").body)
+    expect page.items.size == limit or (page.items.size < limit and page.next is none)
+    items.extend(page.items)
+    after = page.next else return items
+  }
 }
 
 pub fn try_set_minimum(engineer: TestClient, min_section_m: Int) -> Reply {

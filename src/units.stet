@@ -19,5 +19,10 @@ pub type Position = Int where 0 <= it <= 100_000_000
 // Where a survey may begin. All of a route's readings are on one grid, so that years line up.
 pub type Station = Position where it % spacing_m == 0, "must be a multiple of 10"
 
+// Where a part of a survey may begin or end. The longest survey from the last Station ends here.
+pub type Bound = Int
+  where 0 <= it <= 102_000_000 and it % spacing_m == 0,
+    "must be a multiple of 10, from 0 to 102000000"
+
 // Which of a route's settings these are. The database counts up from 1, at each change of any.
 pub type Revision = Int where it >= 1

@@ -1,0 +1,126 @@
+import csv
+import keys { FakeKeys }
+import server/scenarios { TestClient }
+import ./scene { await_sections, read_pages, set_up, spans_in, upload, with_server }
+import ./sections { Section }
+
+with scenarios, Keys, KeyChecks = FakeKeys.with_keys([("DATABASE_URL", "".bytes)])
+
+const road: Str = "[1, 1, 1, 2, 5, 7, 6, 6, 1, 2, 2, 2]"
+const whole_list: Str = "0-40 (1.250, 0.433), 40-80 (6.000, 0.707), 80-120 (1.750, 0.433)"
+
+// Survey 1 is then sectioned.
+fn set_up_survey(readings: Str = road, start_m: Int = 0) -> (TestClient, TestClient) {
+  (boss, truck) = set_up()
+  _ = await_sections(boss, upload(truck, readings, start_m: start_m))
+  (boss, truck)
+}
+
+// Reads a part of survey 1 in pages and as a sheet, which have to agree.
+fn read_part(engineer: TestClient, query: Str, limit: Int) -> List<Section> {
+  rows = read_pages<Section>(engineer, "/surveys/1/sections?{query}", limit)
+  sheet = engineer.get("/surveys/1/sections.csv?{query}")
+  expect sheet.header("content-disposition").contains("A1 2027-03-01 sections.csv")
+  lines = csv.rows(sheet.body, ',').map(cells => cells.join("|"))
+  expect lines[0] == "route_id|surveyed_on|start_m|end_m|length_m|mean|std_dev"
+  expect lines[1..] == rows.map(row => {
+    "1|2027-03-01|{row.start_m}|{row.end_m}|{row.end_m - row.start_m}|{row.mean}|{row.std_dev}"
+  })
+
+  rows
+}
+
+// Writes a part's rows as "start-end (mean, standard deviation)".
+fn shown(engineer: TestClient, query: Str) -> Text {
+  rows = read_part(engineer, query, 1)
+  expect read_pages<Section>(engineer, "/surveys/1/sections?{query}", 1_000) == rows
+  rows.map(row => "{row.start_m}-{row.end_m} ({row.mean}, {row.std_dev})").join(", ")
+}
+
+test "a part leaves out the sections that only touch it" {
+  with_server(() => {
+    (boss, _) = set_up_survey()
+    expect shown(boss, "") == whole_list
+    expect shown(boss, "from_m=40&to_m=80") == "40-80 (6.000, 0.707)"
+
+    _ = scene.sections_after(boss, `{"breaks_m":[60]}`, 1)
+    expect shown(boss, "from_m=60") == "60-80 (6.000, 0.000), 80-120 (1.750, 0.433)"
+  })
+}
+
+test "a part may lie outside the survey" {
+  with_server(() => {
+    (boss, _) = set_up_survey(start_m: 1_000)
+    expect shown(boss, "to_m=102000000") == shown(boss, "")
+    for query in ["from_m=1120", "to_m=1000", "to_m=0", "from_m=102000000", "from_m=0&to_m=10"] {
+      expect shown(boss, query) == ""
+    }
+  })
+}
+
+test "a part's ends are multiples of 10, in range and in order" {
+  with_server(() => {
+    (boss, truck) = set_up_survey()
+    unfinished = scene.try_begin(truck, 1).int_at("id")
+    for name in ["sections", "sections.csv"] {
+      for query in [
+        "from_m=45", "from_m=-10", "to_m=102000010", "to_m=x", "from_m=40&to_m=40",
+        "from_m=80&to_m=40", "to_m=45", "from_m=102000010", "from_m=", "to_m=", "to_m=40.5",
+        "to_m=100000000000000000000", "from_m=500&to_m=400",
+      ] {
+        for id in [1, unfinished, 9] {
+          expect boss.get("/surveys/{id}/{name}?{query}").status() == 400
+        }
+      }
+
+      waiting = boss.get("/surveys/{unfinished}/{name}?from_m=40")
+      expect waiting.status() == 409 and waiting.text_at("code") == "not_sectioned"
+      expect boss.get("/surveys/9/{name}?from_m=40").status() == 404
+
+      refused = truck.get("/surveys/1/{name}?from_m=40")
+      expect refused.status() == 401 and refused.body == truck.get("/surveys/1/{name}").body
+    }
+  })
+}
+
+test "a comparison takes no notice of a part" {
+  with_server(() => {
+    (boss, _) = set_up_survey()
+    path = "/surveys/1/comparison/1"
+    expect boss.get("{path}?from_m=50&to_m=x").body == boss.get(path).body
+  })
+}
+
+test "a next from a part works only on the same road, and under the same settings" {
+  with_server(() => {
+    (boss, truck) = set_up_survey("[1, 1, 5, 5, 1, 1, 5, 5]")
+    _ = await_sections(boss, upload(truck, "[1, 1, 5, 5, 1, 1, 5, 5]"))
+
+    // The paths on each line are of one list.
+    lists: List<List<Text>> = [
+      ["1/sections?", "1/sections?from_m=0&", "1/sections?to_m=500&"],
+      ["1/sections?from_m=20&", "1/sections?from_m=20&to_m=80&"],
+      ["1/sections?from_m=30&"],
+      ["1/sections?to_m=60&", "1/sections?from_m=0&to_m=60&"],
+      ["1/sections?from_m=20&to_m=60&"],
+      ["2/sections?from_m=20&"],
+      ["1/comparison/1?from_m=20&"],
+    ]
+    paths = lists.flat_map(list => list)
+    for list in lists {
+      next = boss.get("/surveys/{list[0]}limit=1").text_at("next")
+      for path in paths {
+        expect boss.get("/surveys/{path}after={next}").status()
+          == if list.has(path) { 200 } else { 400 }
+      }
+
+      expect boss.get("/surveys/1/sections?from_m=500&after={next}").status() == 400
+    }
+
+    path = "/surveys/1/sections?from_m=20"
+    second_page = "{path}&after={boss.get("{path}&limit=1").text_at("next")}"
+    expect spans_in(boss.get(second_page)) == "40-60 60-80"
+    _ = scene.sections_after(boss, `{"min_difference":1}`, 1)
+    expect boss.get(second_page).text_at("code") == "sections_changed"
+  })
+}
