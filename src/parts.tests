@@ -48,9 +48,64 @@ test "a part leaves out the sections that only touch it" {
   })
 }
 
+test "a section that runs past a part is trimmed, and has the figures of what's left" {
+  with_server(() => {
+    (boss, _) = set_up_survey()
+    expect shown(boss, "from_m=20&to_m=100")
+      == "20-40 (1.500, 0.500), 40-80 (6.000, 0.707), 80-100 (1.500, 0.500)"
+    expect shown(boss, "from_m=50") == "50-80 (6.333, 0.471), 80-120 (1.750, 0.433)"
+    expect shown(boss, "to_m=60") == "0-40 (1.250, 0.433), 40-60 (6.000, 1.000)"
+    expect shown(boss, "from_m=50&to_m=70") == "50-70 (6.500, 0.500)"
+    expect shown(boss, "") == whole_list
+  })
+}
+
+test "a section is shown whole if what's left would be shorter than the minimum" {
+  with_server(() => {
+    (boss, _) = set_up_survey()
+    expect shown(boss, "from_m=30&to_m=90") == whole_list
+    expect shown(boss, "from_m=30&to_m=60") == "0-40 (1.250, 0.433), 40-60 (6.000, 1.000)"
+    expect shown(boss, "from_m=50&to_m=60") == "40-80 (6.000, 0.707)"
+
+    // No section of a survey that's shorter than the minimum has to reach it.
+    _ = scene.sections_after(boss, `{"min_section_m":120}`, 1)
+    expect spans_in(boss.get("/surveys/1/sections?from_m=110")) == "0-120"
+    _ = scene.sections_after(boss, `{"min_section_m":121}`, 1)
+    expect shown(boss, "from_m=110") == "110-120 (2.000, 0.000)"
+  })
+}
+
+test "a section is shown whole if what's left would be too like its neighbor" {
+  with_server(() => {
+    (boss, _) = set_up_survey("[1, 1, 1, 2, 2, 5, 5, 6, 6, 6]")
+    both = "0-50 (1.400, 0.490), 50-100 (5.600, 0.490)"
+    _ = scene.sections_after(boss, `{"min_difference":3.6}`, 1)
+    expect shown(boss, "") == both
+    expect shown(boss, "from_m=30") == "30-50 (2.000, 0.000), 50-100 (5.600, 0.490)"
+    expect shown(boss, "to_m=70") == "0-50 (1.400, 0.490), 50-70 (5.000, 0.000)"
+    expect shown(boss, "from_m=30&to_m=70") == both
+
+    _ = scene.sections_after(boss, `{"min_difference":3.601}`, 1)
+    expect shown(boss, "from_m=30") == both and shown(boss, "to_m=70") == both
+
+    // A neighbor that's outside the part doesn't count, and nor does one across a break.
+    expect shown(boss, "from_m=30&to_m=50") == "30-50 (2.000, 0.000)"
+    _ = scene.sections_after(boss, `{"breaks_m":[50]}`, 1)
+    expect shown(boss, "from_m=30&to_m=70") == "30-50 (2.000, 0.000), 50-70 (5.000, 0.000)"
+  })
+}
+
+test "a part may reach the end of a survey that begins at the last station" {
+  with_server(() => {
+    (boss, _) = set_up_survey(start_m: 100_000_000)
+    expect shown(boss, "from_m=100000100&to_m=102000000") == "100000100-100000120 (2.000, 0.000)"
+  })
+}
+
 test "a part may lie outside the survey" {
   with_server(() => {
     (boss, _) = set_up_survey(start_m: 1_000)
+    expect shown(boss, "from_m=0&to_m=1060") == "1000-1040 (1.250, 0.433), 1040-1060 (6.000, 1.000)"
     expect shown(boss, "to_m=102000000") == shown(boss, "")
     for query in ["from_m=1120", "to_m=1000", "to_m=0", "from_m=102000000", "from_m=0&to_m=10"] {
       expect shown(boss, query) == ""

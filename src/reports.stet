@@ -12,7 +12,8 @@ import server/verbs { Verbs }
 import ./access { Engineer }
 import ./comparison { Change, SharedRoad }
 import ./cursors
-import ./parts { Bounds, Part }
+import ./parts { Bounds, Part, Trim }
+import ./route_settings { Settings }
 import ./sections { Section }
 import ./surveys { Survey }
 import ./units { Revision, Roughness }
@@ -54,12 +55,46 @@ fn list_sections(
     :part(id, part.from_m, part.to_m)
   }
 
-  page_of_sections(engineer, edit tx, listing, survey, sections_in(engineer, part), paging)
+  page = page_of_sections(engineer, edit tx, listing, survey, sections_in(engineer, part), paging)
+  Page {
+    items: page.items.map(section => row_for(engineer, edit tx, survey, part, section)),
+    next: page.next,
+  }
 }
 
 // Leaves out a section that only touches the part.
 fn sections_in(engineer: Engineer, part: Part) -> sql.Rows<access.Sections> {
   access.sections(engineer).where("end_m > {part.from_m} and start_m < {part.to_m}")
+}
+
+// It reads the section's neighbor itself, so a row is the same on any page and in the sheet.
+fn row_for(
+  engineer: Engineer,
+  edit tx: Tx,
+  survey: Survey,
+  part: Part,
+  section: Section,
+) -> Section {
+  if part.holds(section) { return section }
+
+  settings = row.required(
+    tx.one<Settings>("select * from {access.routes(engineer)} where id = {survey.route_id}")
+  )
+
+  // It runs past an end of the part, so at most one of its neighbors is in there.
+  neighbor = tx.one<Section>("""
+    select * from {sections_in(engineer, part)}
+    where survey_id = {survey.id} and (start_m = {section.end_m} or end_m = {section.start_m})
+    """)
+  own = trim(engineer, edit tx, survey.id, part, section)
+  own.row(neighbor.map(other => trim(engineer, edit tx, survey.id, part, other)), survey, settings)
+}
+
+fn trim(engineer: Engineer, edit tx: Tx, id: Int, part: Part, section: Section) -> Trim {
+  if part.holds(section) { return Trim { whole: section, left: section } }
+
+  (start_m, end_m) = (max(section.start_m, part.from_m), min(section.end_m, part.to_m))
+  Trim.of(section, start_m, readings_between(engineer, edit tx, id, start_m, end_m))
 }
 
 // Returns a page of those of the rows that are the survey's.
@@ -92,7 +127,11 @@ fn download_sections(
     rows = tx.all<Section>(
       "select * from {sections_in(engineer, part)} where survey_id = {id} order by start_m"
     )
-    (found, row.required(name), rows)
+    (
+      found,
+      row.required(name),
+      rows.map(section => row_for(engineer, edit tx, found, part, section)),
+    )
   })
 
   sheet = request.compute(() => sheet_of(survey, all_sections))

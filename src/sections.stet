@@ -204,7 +204,7 @@ pub fn mean(readings: [Roughness]) -> Measure {
 
 // The population's standard deviation, rounded as the mean is. It's worked out in whole numbers,
 // so a level section's is exactly zero.
-fn std_dev(readings: [Roughness]) -> Measure {
+pub fn std_dev(readings: [Roughness]) -> Measure {
   require 1 <= readings.size <= max_readings
   claim is_spread(result, readings)
   claim never panics
