@@ -61,6 +61,10 @@ fn set_up_truck(name: Str) -> Customer {
     _ = engineer.get("{path}?after={engineer.get("{path}?limit=1").text_at("next")}")
   }
 
+  for path in ["/surveys/{id}/sections", "/surveys/{id}/sections.csv"] {
+    _ = engineer.get("{path}?from_m=10&to_m=30")
+  }
+
   _ = scene.try_send(truck, scene.try_begin(truck, route_id).int_at("id"), 0, "[2, 3]")
   Customer {
     people: [truck],

@@ -1,8 +1,12 @@
 import csv
+import json
 import keys { FakeKeys }
+import random
+import tasks
 import server/scenarios { TestClient }
+import ./route_settings { Breaks }
 import ./scene { await_sections, read_pages, set_up, spans_in, upload, with_server }
-import ./sections { Section }
+import ./units { Measure }
 
 with scenarios, Keys, KeyChecks = FakeKeys.with_keys([("DATABASE_URL", "".bytes)])
 
@@ -177,5 +181,141 @@ test "a next from a part works only on the same road, and under the same setting
     expect spans_in(boss.get(second_page)) == "40-60 60-80"
     _ = scene.sections_after(boss, `{"min_difference":1}`, 1)
     expect boss.get(second_page).text_at("code") == "sections_changed"
+  })
+}
+
+// A survey with its route's settings and its saved sections.
+data Road { start_m: Int, readings: List<Roughness>, settings: Settings, saved: List<Section> }
+
+fn Road.set_up(start_m: Int, readings: [Roughness], settings: Settings) -> (TestClient, Road) {
+  (boss, _) = set_up_survey(json.encode(readings), start_m)
+  _ = scene.sections_after(boss, json.encode(settings), 1)
+  (boss, Road { start_m, readings, settings, saved: read_part(boss, "", 1_000) })
+}
+
+// In slow words, the row for these places, each of which has a reading.
+fn Road.measure(self, places: [Int]) -> Section {
+  levels = places.map(at_m => @readings[(at_m - @start_m) / 10].units)
+  (count, total) = (levels.size, levels.sum())
+  scaled = levels.sum(level => (count * level - total).pow(2))
+  var spread = 0
+  while (2 * spread + 1).pow(2) * count.pow(3) <= 4 * scaled { spread += 1 }
+
+  Section {
+    start_m: places[0],
+    end_m: places[count - 1] + 10,
+    mean: Measure.units((2 * total + count) / (2 * count)),
+    std_dev: Measure.units(spread),
+  }
+}
+
+fn places_of(row: Section) -> List<Int> {
+  List.filled_by((row.end_m - row.start_m) / 10, at => row.start_m + 10 * at)
+}
+
+// The rules 2 and 13 of NOTES.md.
+fn Road.allows(self, rows: [Section]) -> Bool {
+  for at, row in rows {
+    if row.end_m - row.start_m < @settings.min_section_m <= 10 * @readings.size { return false }
+    if at == 0 or @settings.breaks_m.any(break_m => break_m == row.start_m) { continue }
+    if (row.mean - rows[at - 1].mean).abs() < @settings.min_difference { return false }
+  }
+
+  true
+}
+
+fn Road.check(self, engineer: TestClient, from_m: Int, to_m: Int, limit: Int) {
+  var trimmed = List<Section>(), whole = List<Section>()
+  for section in @saved {
+    places = places_of(section).filter(at_m => from_m <= at_m < to_m)
+    if places.is_empty() { continue }
+    trimmed.push(@measure(places))
+    whole.push(section)
+  }
+
+  rows = read_part(engineer, "from_m={from_m}&to_m={to_m}", limit)
+  expect @allows(rows) and rows.size == trimmed.size
+  if @allows(trimmed) { expect rows == trimmed }
+  for at, row in rows {
+    expect row == trimmed[at] or row == whole[at]
+    expect row == @measure(places_of(row))
+  }
+
+  // With a row between them, one end's trouble doesn't reach the other.
+  if rows.size >= 3 {
+    for at in [0, rows.size - 1] {
+      alone = whole[..at] + [trimmed[at]] + whole[at + 1..]
+      expect rows[at] == if @allows(alone) { trimmed[at] } else { whole[at] }
+    }
+  }
+
+  for at_m in max(from_m, @start_m)..min(to_m, @start_m + 10 * @readings.size) by 10 {
+    expect rows.count(row => row.start_m <= at_m < row.end_m) == 1
+  }
+}
+
+test "a part may begin and end anywhere about a survey's sections" {
+  set_time_limit(5m)
+  settings = each(
+    Settings { min_section_m: 10 },
+    Settings { min_section_m: 25 },
+    Settings { min_section_m: 10, min_difference: 3 },
+    Settings { min_section_m: 20, min_difference: 3, breaks_m: [100] },
+    Settings { min_section_m: 500 },
+  )
+  with_server(() => {
+    (boss, survey) = Road.set_up(20, [0, 0.5, 2, 3, 4, 5.001, 7, 6, 5, 2, 1.25, 0], settings)
+    for from_m in 10..150 by 10 {
+      for to_m in from_m + 10..=150 by 10 { survey.check(boss, from_m, to_m, 1 + to_m % 3) }
+    }
+
+    expect read_part(boss, "", 1_000) == survey.saved
+  })
+}
+
+type Level = Int where 0 <= it <= 9
+type Levels = List<Level> where 1 <= it.size <= 24
+type Minimum = Int where 1 <= it <= 45
+
+test "any survey's parts, in pages of any size, agree with a slow model" (
+  start_m: units.Station,
+  levels: Levels,
+  min_section_m: Minimum,
+  least: Level,
+  seed: u64,
+) {
+  set_time_limit(5m)
+  var rng = random.new(seed)
+  breaks_m: Breaks = [units.Station(min(start_m + 10 * rng.below(30), 100_000_000))]
+  settings = Settings { min_section_m, min_difference: Measure.units(least), breaks_m }
+  with_server(() => {
+    (boss, survey) =
+      Road.set_up(start_m, levels.map(level => Roughness(Measure.units(level))), settings)
+    for _ in 0..8 {
+      from_m = max(start_m - 10, 0) + 10 * rng.below(levels.size + 2)
+      survey.check(boss, from_m, from_m + 10 + 10 * rng.below(levels.size), 1 + rng.below(4))
+    }
+  })
+}
+
+test "engineers who read a part as the minimum changes each get one set of rows" {
+  set_time_limit(5m)
+  with_server(() => {
+    (boss, _) = set_up_survey("[1, 1, 5, 5, 5, 1, 1, 1]")
+    (list, sheet, changed) = simulate(
+      only: [],
+      () => tasks.all(
+        () => boss.get("/surveys/1/sections?from_m=30"),
+        () => boss.get("/surveys/1/sections.csv?from_m=30"),
+        () => scene.try_set_minimum(boss, 30),
+      ),
+    )
+
+    // Before the change 20-50 is trimmed, and after it 0-50 is shown whole.
+    expect changed.status() == 200
+    expect list.contains("not_sectioned") or spans_in(list) is "30-50 50-80" | "0-50 50-80"
+    if not sheet.contains("not_sectioned") {
+      expect csv.rows(sheet.body, ',')[1..].map(cells => cells[2]).join(" ") is "30 50" | "0 50"
+    }
   })
 }
