@@ -7,7 +7,7 @@ import ./units { Bound, Roughness, max_readings, spacing_m }
 
 pub data Bounds { from_m: Bound?, to_m: Bound? }
   where not (from_m is some(from) and to_m is some(to) and from >= to),
-    "from_m must be less than to_m"
+    "must have a from_m that's less than its to_m"
 
 pub Bounds is http.Query { null_is_none = false }
 
@@ -51,7 +51,8 @@ pub fn Trim.of(whole: Section, start_m: Int, readings: [Roughness]) -> Trim {
 pub fn Trim.row(self, neighbor: Trim?, survey: Survey, settings: Settings) -> Section {
   own = @long_enough(survey, settings)
   other = (neighbor else return own).long_enough(survey, settings)
-  is_worth_cut = settings.breaks_m.has(max(own.start_m, other.start_m))
+  joint_m = max(own.start_m, other.start_m)
+  is_worth_cut = settings.breaks_m.any(break_m => break_m == joint_m)
     or (own.mean - other.mean).abs() >= settings.min_difference
   if is_worth_cut { own } else { @whole }
 }

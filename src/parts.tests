@@ -102,6 +102,8 @@ test "a section is shown whole if what's left would be too like its neighbor" {
 test "a part may reach the end of a survey that begins at the last station" {
   with_server(() => {
     (boss, _) = set_up_survey(start_m: 100_000_000)
+    expect shown(boss, "from_m=100000050")
+      == "100000050-100000080 (6.333, 0.471), 100000080-100000120 (1.750, 0.433)"
     expect shown(boss, "from_m=100000100&to_m=102000000") == "100000100-100000120 (2.000, 0.000)"
   })
 }
@@ -120,6 +122,9 @@ test "a part may lie outside the survey" {
 test "a part's ends are multiples of 10, in range and in order" {
   with_server(() => {
     (boss, truck) = set_up_survey()
+    expect boss.get("/surveys/1/sections?from_m=80&to_m=40").text_at("error")
+      == "it must have a from_m that's less than its to_m"
+
     unfinished = scene.try_begin(truck, 1).int_at("id")
     for name in ["sections", "sections.csv"] {
       for query in [
