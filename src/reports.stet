@@ -49,33 +49,45 @@ fn list_sections(
 ) -> Page<Section> {
   survey = find_sectioned(engineer, edit tx, id)
   part = bounds.part_of(survey)
-  listing: cursors.Listing = if part.is_all_of(survey) {
-    :sections(id)
-  } else {
-    :part(id, part.from_m, part.to_m)
+  if part.is_all_of(survey) {
+    return page_of_sections(
+      engineer,
+      edit tx,
+      :sections(id),
+      survey,
+      access.sections(engineer),
+      paging,
+    )
   }
 
-  page = page_of_sections(engineer, edit tx, listing, survey, sections_in(engineer, part), paging)
-  Page {
-    items: page.items.map(section => row_for(engineer, edit tx, survey, part, section)),
-    next: page.next,
-  }
+  listing = cursors.Listing.part(id, part.from_m, part.to_m)
+  var page =
+    page_of_sections(engineer, edit tx, listing, survey, sections_in(engineer, part), paging)
+  trim_ends(engineer, edit tx, survey, part, edit page.items)
+  page
 }
 
-// Leaves out a section that only touches the part.
+// Leaves out a section that only touches the part. With a condition for each end, Postgres expects
+// so few rows of a new survey that it sorts them all for each page.
 fn sections_in(engineer: Engineer, part: Part) -> sql.Rows<access.Sections> {
-  access.sections(engineer).where("end_m > {part.from_m} and start_m < {part.to_m}")
+  access.sections(engineer).where("greatest(start_m, {part.from_m}) < least(end_m, {part.to_m})")
+}
+
+fn trim_ends(engineer: Engineer, edit tx: Tx, survey: Survey, part: Part, edit rows: [Section]) {
+  for edit section in rows {
+    if not part.holds(section) { section = end_row(engineer, edit tx, survey, part, section) }
+  }
 }
 
 // It reads the section's neighbor itself, so a row is the same on any page and in the sheet.
-fn row_for(
+fn end_row(
   engineer: Engineer,
   edit tx: Tx,
   survey: Survey,
   part: Part,
   section: Section,
 ) -> Section {
-  if part.holds(section) { return section }
+  require not part.holds(section)
 
   settings = row.required(
     tx.one<Settings>("select * from {access.routes(engineer)} where id = {survey.route_id}")
@@ -124,14 +136,11 @@ fn download_sections(
     found = find_sectioned(engineer, edit tx, id)
     name = tx.one<Text>("select name from {access.routes(engineer)} where id = {found.route_id}")
     part = bounds.part_of(found)
-    rows = tx.all<Section>(
+    var rows = tx.all<Section>(
       "select * from {sections_in(engineer, part)} where survey_id = {id} order by start_m"
     )
-    (
-      found,
-      row.required(name),
-      rows.map(section => row_for(engineer, edit tx, found, part, section)),
-    )
+    trim_ends(engineer, edit tx, found, part, edit rows)
+    (found, row.required(name), rows)
   })
 
   sheet = request.compute(() => sheet_of(survey, all_sections))

@@ -14,6 +14,7 @@ import urllib.error
 import urllib.request
 
 READINGS, BATCH = 200_000, 10_000
+FIGURES = ("start_m", "end_m", "mean", "std_dev")
 PASSWORD = "the admin's password for tests"
 
 
@@ -114,6 +115,21 @@ def checked_sheet(admin, survey, thousandths, min_m, least=0, breaks=frozenset()
     return ends[1:]
 
 
+def part(admin, survey, query):
+    """Returns a part's rows, which have to be the same in the list and on the sheet."""
+    began, rows, after = time.monotonic(), [], ""
+    while after is not None:
+        page = ok("GET", f"/surveys/{survey}/sections?{query}&after={after}", admin)
+        rows += [tuple(row[column] for column in FIGURES) for row in page["items"]]
+        after = page.get("next")
+    status, text = call("GET", f"/surveys/{survey}/sections.csv?{query}", admin)
+    assert status == 200, (status, text)
+    sheet = csv.DictReader(io.StringIO(text))
+    assert [tuple(float(row[column]) for column in FIGURES) for row in sheet] == rows
+    print(f"the part {query}: {time.monotonic() - began:.1f} s")
+    return rows
+
+
 def check_settings(admin, truck):
     """The largest survey has to be sectioned within seconds, whatever the settings."""
     route = ok("POST", "/routes", admin, {"name": "A2", "min_section_m": 10, "min_difference": 1})["id"]
@@ -124,6 +140,13 @@ def check_settings(admin, truck):
     assert checked_sheet(admin, first, zigzag, 10, 1001) == [2_000_000]
     whole = {"start_m": 0, "end_m": 2_000_000, "mean": 1.5, "std_dev": 0.5}
     assert ok("GET", f"/surveys/{first}/sections", admin)["items"] == [whole]
+    assert part(admin, first, "from_m=10") == [(10, 2_000_000, 1.5, 0.5)]
+
+    # Two rows that are both trimmed take the most readings to work out.
+    ok("PATCH", f"/routes/{route}", admin, {"breaks_m": [1_000_000]})
+    checked_sheet(admin, first, zigzag, 10, 1001, {1_000_000})
+    halves = [(10, 1_000_000, 1.5, 0.5), (1_000_000, 1_999_990, 1.5, 0.5)]
+    assert part(admin, first, "from_m=10&to_m=1999990") == halves
 
     # The most breaks, first with nothing else left, and then with joins all over a noisy road.
     breaks = list(range(1990, 1_990_001, 1990))
@@ -161,6 +184,8 @@ def check():
         assert [row["start_m"] for row in page["items"]] == list(range(start, start + 10_000, 10))
         after = page.get("next")
     assert after is None
+    inner = part(admin, first, "from_m=10&to_m=1999990")
+    assert [row[0] for row in inner] == list(range(10, 1_999_990, 10))
 
     # A noisy road that changes every 5 km is cut just there.
     ok("PATCH", f"/routes/{route}", admin, {"min_section_m": 500})
