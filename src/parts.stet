@@ -1,7 +1,7 @@
 // The part of a survey that a planner asks for, such as a district's or a contract's.
 import server/http
 import ./route_settings { Settings }
-import ./sections { Section }
+import ./sections { Section, is_break, is_mean, is_spread }
 import ./surveys { Survey }
 import ./units { Bound, Roughness, max_readings, spacing_m }
 
@@ -15,6 +15,14 @@ pub Bounds is http.Query { null_is_none = false }
 pub data Part { from_m: Int, to_m: Int }
 
 pub fn Bounds.part_of(self, survey: Survey) -> Part {
+  // **The road that was asked for.** It has every metre that was surveyed in there, and no other.
+  claim every at_m: Int {
+    (result.from_m <= at_m < result.to_m)
+      == (survey.start_m <= at_m < survey.end_m
+        and not (@from_m is some(from) and at_m < from)
+        and not (@to_m is some(to) and at_m >= to))
+  }
+
   Part {
     from_m: max(@from_m else survey.start_m, survey.start_m),
     to_m: min(@to_m else survey.end_m, survey.end_m),
@@ -35,6 +43,11 @@ pub data Trim { whole: Section, left: Section }
 // The readings are those of the road that's left, which begins at start_m.
 pub fn Trim.of(whole: Section, start_m: Int, readings: [Roughness]) -> Trim {
   require 1 <= readings.size <= max_readings
+  claim result.whole == whole
+  claim result.left.start_m == start_m and result.left.end_m == start_m + 10 * readings.size
+
+  // **Its own figures.** Road that was trimmed off doesn't count.
+  claim is_mean(result.left.mean, readings) and is_spread(result.left.std_dev, readings)
 
   left = Section {
     start_m,
@@ -49,6 +62,20 @@ pub fn Trim.of(whole: Section, start_m: Int, readings: [Roughness]) -> Trim {
 // Returns the row for a section at an end of a part, given the part's next section inward. It's
 // what's left, unless that's too short or too like its neighbor to be shown as a section.
 pub fn Trim.row(self, neighbor: Trim?, survey: Survey, settings: Settings) -> Section {
+  claim result == @left or result == @whole
+
+  // **Still long enough.** Trimming never makes a section too short.
+  claim if is_long_enough(@whole, survey, settings) { is_long_enough(result, survey, settings) }
+
+  // **Trimmed where it can be.** It's left whole only if trimming the part's ends would break a
+  // rule.
+  claim if is_long_enough(@left, survey, settings)
+      and not (neighbor is some(next)
+        and not (is_long_enough(next.left, survey, settings)
+          and are_distinct(@left, next.left, settings))) {
+    result == @left
+  }
+
   own = @long_enough(survey, settings)
   other = (neighbor else return own).long_enough(survey, settings)
   joint_m = max(own.start_m, other.start_m)
@@ -61,4 +88,31 @@ fn Trim.long_enough(self, survey: Survey, settings: Settings) -> Section {
   is_too_short =
     @left.end_m - @left.start_m < settings.min_section_m <= survey.end_m - survey.start_m
   if is_too_short { @whole } else { @left }
+}
+
+spec fn is_long_enough(section: Section, survey: Survey, settings: Settings) -> Bool {
+  section.end_m - section.start_m >= settings.min_section_m
+    or survey.end_m - survey.start_m < settings.min_section_m
+}
+
+// Whether two neighbors, in either order, meet at a break or differ by the least difference.
+spec fn are_distinct(a: Section, b: Section, settings: Settings) -> Bool {
+  is_break(settings, max(a.start_m, b.start_m))
+    or (a.mean.units - b.mean.units).abs() >= settings.min_difference.units
+}
+
+// **Still worth a cut.** Trimming never makes two neighbors too alike, though each row is worked
+// out by itself.
+pub proof fn neighbors_stay_distinct(
+  first: Trim,
+  second: Trim,
+  survey: Survey,
+  settings: Settings,
+) {
+  require are_distinct(first.whole, second.whole, settings)
+  claim are_distinct(
+    first.row(some(second), survey, settings),
+    second.row(some(first), survey, settings),
+    settings,
+  )
 }

@@ -95,7 +95,7 @@ pub fn split(readings: [Roughness], start_m: Station, settings: Settings) -> Lis
   })
 }
 
-spec fn is_break(settings: Settings, at_m: Int) -> Bool {
+pub spec fn is_break(settings: Settings, at_m: Int) -> Bool {
   any break_m in settings.breaks_m { break_m == at_m }
 }
 
@@ -187,7 +187,7 @@ spec fn scaled_variance(readings: [Roughness]) -> Int {
 }
 
 // Whether the variance's exact root is within half of a thousandth of this, with a half rounded up.
-spec fn is_spread(shown: Measure, readings: [Roughness]) -> Bool {
+pub spec fn is_spread(shown: Measure, readings: [Roughness]) -> Bool {
   low = max(2 * shown.units - 1, 0) * readings.size
   high = (2 * shown.units + 1) * readings.size
   shown.units >= 0 and low * low <= 4 * scaled_variance(readings) < high * high
