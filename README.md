@@ -63,6 +63,26 @@ gets 400. A request that would leave two breaks nearer to each other than the mi
 When you upgrade from a build without these settings, stop its copies. They can no longer save
 sections, and won't start again.
 
+## A part of a survey
+For a district or a contract, add `from_m`, `to_m` or both to the list or the sheet:
+
+    api $admin '/surveys/1/sections?from_m=10&to_m=70'
+    api $admin '/surveys/1/sections.csv?from_m=10'
+
+You get the sections that have road between the two. One that runs past either is trimmed there, and
+has the length, mean and standard deviation of what's left. For the first example's survey and
+settings, both have 10–40 (mean 1.667) and 40–70 (mean 6.000). The road isn't sectioned again, and
+nothing is saved.
+
+Each is a multiple of 10 from 0 to 102,000,000, and `from_m` has to be the lesser, or you get 400.
+One that's left out is the survey's own end, and either may lie outside the survey. Send them again
+with each `after`.
+
+**Check where the first row begins and the last ends.** A section is shown whole, with its own figures,
+if trimming would leave it shorter than the minimum, or nearer to the next row's mean than
+`min_difference`. So `from_m=20` there begins with 0–40, and two parts that meet may have some of the
+same road. To have sections end at a district's line, add it to the route's `breaks_m`.
+
 ## Handing over to a new admin
 Do this when an admin leaves, or their password is lost or stolen.
 1. Start the server with a new ADMIN_NAME and ADMIN_PASSWORD. The name has to be one that no engineer
@@ -89,7 +109,7 @@ If a page of sections or of a comparison gets 409 `sections_changed`, begin agai
 | | `POST /routes` `{name, min_section_m, min_difference, breaks_m}`, `GET /routes`, `GET /routes/:id` | Adds and reads routes |
 | | `PATCH /routes/:id` `{min_section_m, min_difference, breaks_m}` | Sets one or more, and sections the route's surveys again if any has changed |
 | | `GET /routes/:id/surveys`, `GET /surveys/:id` | Surveys, latest first, each `uploading`, `sectioning` or `sectioned` |
-| | `GET /surveys/:id/sections`, `GET /surveys/:id/sections.csv` | Each section's start, end, mean and standard deviation |
+| | `GET /surveys/:id/sections`, `GET /surveys/:id/sections.csv` | Each section's start, end, mean and standard deviation. `?from_m=` and `?to_m=` ask for just a part |
 | | `GET /surveys/:id/comparison/:baseline_id` | Both surveys' means over each of the first one's sections, and the change |
 | | `GET /trucks` | Lists the trucks |
 | Admin | `POST /engineers` `{name, password}`, `GET /engineers`, `DELETE /engineers/:id` | Manages engineers. An admin is an engineer too, but only one who was added later can remove them. Other admins get 403 `outranked` |
@@ -147,6 +167,10 @@ the sections in memory. Loading, saving and sending them is only tested, but for
 - A comparison's row covers just the part of its section for which both surveys' readings were
   loaded. It has both means over that part, and their difference, which is zero if the readings are
   the same. Finding the right sections and readings is only tested.
+- A part is just the surveyed road between `from_m` and `to_m`. A trimmed section has the length, mean
+  and standard deviation of the readings that were loaded for it. Trimming never makes a section too
+  short, or two neighbors too alike, and a section is left whole only if trimming the part's ends would.
+  Finding the right sections, neighbors and readings is only tested.
 - The check of a page's `next` passes it on the list that it was issued for, under the same revision
   of the route's settings. It refuses it with 400 on any other list, and with 409 on its own under
   another revision. That each change makes a new revision, that the routes give the check the right
@@ -173,6 +197,9 @@ alter the tables can turn these checks off.
   changes and crashes, and when engineers change them at the same moment.
 - The sections and comparisons that are sent, for drawn pairs of surveys, starts, minimums and page
   sizes. Pages that are read as the settings change. The sheet.
+- That a part's rows have each of its ten metres once, and the figures of their own readings, and that the
+  list and the sheet agree, against a slow model, for drawn surveys, settings, ends and page sizes.
+  That asking for parts leaves the whole list as it was.
 - Uploads, against a model, and that every completed survey gets its sections, through retries, races
   and crashes. That an `Idempotency-Key` begins one survey, even if its truck gets a new key.
 - That a waiting survey has just one job, and that a slow write isn't undone by another and doesn't
@@ -186,4 +213,4 @@ alter the tables can turn these checks off.
 - That a truck can't tell what another has measured, and that a truck's key and the admin's password
   aren't logged or saved as they are.
 - The largest survey, which test/largest.py runs through the built program while another truck is
-  uploading, and with the most cuts, joins and breaks.
+  uploading, and with the most cuts, joins and breaks. Its largest parts, as a list and as a sheet.
