@@ -147,39 +147,50 @@ abandoned. If a faulty truck or a stolen key is filling the disk, the remedy is 
 - None is shorter than the minimum, unless the whole survey is, and then there's just one.
 - None runs across a break that's at least the minimum from both ends of the survey.
 - Two neighbors' shown means differ by at least `min_difference`, unless they meet at a break.
-- Each use of the method cuts its piece of road only where that piece's running sum changes
-  direction. Such a turn is passed over only if it's nearer than the minimum to a cut or an end. With
-  no breaks and a `min_difference` of 0, that holds of the finished sections and the whole survey's sum.
-- In each use, the cumulative differences, scaled by the count of readings, return exactly to zero.
-- Joining only takes cuts away.
 - Each has the mean and the standard deviation of its own readings, rounded to the nearest thousandth.
 - Working them out always ends, and never overflows or panics. How long it takes, and how much
   memory, isn't proved.
 
-With a setting on, it's only tested that the four steps are all taken, in order, and that just the
-right neighbors are joined. Joining too many would break none of the above.
+The compiler also checks that sectioning uses no clock, randomness or saved state, so the same readings
+and settings give the same boundaries.
 
-The compiler checks that sectioning uses no clock, randomness or saved state, so the same readings
-and settings give the same boundaries. These proofs begin with the readings in memory, and end with
-the sections in memory. Loading, saving and sending them is only tested, but for the checks below.
+**Proved,** of the steps that choose the cuts:
+- The method cuts a piece of road only where that piece's running sum changes direction. It passes
+  over such a turn only if it's nearer than the minimum to a cut or an end.
+- That running sum, scaled by the count of readings, returns exactly to zero at the piece's end.
+- Joining only takes cuts away.
+
+With no breaks and a `min_difference` of 0, it's proved that the finished sections are the method's
+cuts of the whole survey. Otherwise it's only tested that the four steps are all taken, in order, and
+that just the right neighbors are joined. No proof rules out joining too many.
+
+**Proved,** of a section that runs past `from_m` or `to_m`:
+- It's shown either trimmed or whole. If it's whole, its figures count road that's outside the part.
+- A trimmed one has the length, mean and standard deviation of the readings that were loaded for it.
+- Trimming never leaves a row shorter than the minimum, unless the whole survey is. Nor does it leave
+  two neighbors' means nearer than `min_difference`, unless they meet at a break.
+- It's left whole only if trimming it, or the row beside it, would do one of those.
+
+Which surveyed road lies between `from_m` and `to_m` is proved too. That a part's rows cover that road,
+and that they're trimmed at just those two places, is only tested.
 
 **Also proved:**
 - A comparison's row covers just the part of its section for which both surveys' readings were
   loaded. It has both means over that part, and their difference, which is zero if the readings are
-  the same. Finding the right sections and readings is only tested.
-- A part is just the surveyed road between `from_m` and `to_m`. A trimmed section has the length, mean
-  and standard deviation of the readings that were loaded for it. Trimming never makes a section too
-  short, or two neighbors too alike, and a section is left whole only if trimming the part's ends would.
-  Finding the right sections, neighbors and readings is only tested.
-- The check of a page's `next` passes it on the list that it was issued for, under the same revision
-  of the route's settings. It refuses it with 400 on any other list, and with 409 on its own under
-  another revision. That each change makes a new revision, that the routes give the check the right
-  list and revision, and so that their pages fit together, is only tested.
+  the same.
+- The check of a page's `next` accepts it on its own list, under the same version of the route's
+  settings. It gives 409 under another version, and 400 on any other list. It's only tested that each
+  change makes a new version, that the check is told the right list and version, and that the pages
+  fit together.
+
+All of these proofs are about values in memory. Finding the right settings, readings, sections and
+neighbors in the database, and saving and sending the answers, is only tested, apart from the checks
+below.
 
 **Checked at run time,** by the database, whichever route, job or other program writes. It refuses:
 - to mark a survey as sectioned if its saved sections leave a gap, overlap, are too short, run
   across a break that counts, or differ too little
-- to mark it so under an earlier revision of its route's settings
+- to mark it so under an earlier version of its route's settings
 - to give a route breaks that are nearer to each other than its minimum
 - to change, delete or add to the sections of a sectioned survey, or to take new settings that leave
   them on show
