@@ -47,3 +47,47 @@ On a new database with a minimum of 10 m, I uploaded 200,000 readings of 1.5, an
 1, 2, 1, 2. Comparing the second with the first took 18 to 20 s for its 200 pages. Within a minute
 Postgres had analyzed the sections, and it took under 1 s. With 4,000 surveys already saved, it was
 quick from the start.
+
+## 2027-01-07, of a9cc9ae
+**I found no bug.** The code is the same as in the review above, so I looked where that didn't.
+
+### What I tried
+All of it was on the built program, with Postgres 15.
+- A database that went away, went silent and lost its replies to 531 commits, while four trucks
+  retried and an engineer changed settings. Every refusal was a 503. Each of the 717 surveys was saved
+  once, with its readings as sent, and got the same sections as a fresh upload of them.
+- Upgrades from fb2b9c6 and 864d1fe with an upload under way, and a restore from a backup that was
+  taken during sectioning. The sheets were unchanged, and the waiting surveys got their sections.
+- Revoking or replacing a key while it sent up to 32 batches at once. That took under 0.3 s.
+- 40 of the largest comparisons, parts or sheets at once, on four cores and on one. The largest survey
+  on a database whose statistics were stale, both a tiny one and one of 5 million readings. New
+  settings for a route of 15,000 surveys, which took 6.5 s, and two minutes to section them again.
+- 60 noisy roads with 540 known steps across the mean. Each step had a cut within 20 m.
+- Odd route names in a sheet's file name, misspelled and doubled fields, pages of tied and ancient
+  dates, an `Idempotency-Key` sent 20 times at once, and README.md's commands and table.
+
+### For the owner to decide
+These add to the four above. Each follows the program's rules, and each could hurt a user.
+
+1. **A very rough patch that's just under the minimum length disappears.** With a minimum of 500 m,
+   take 100 km at 2, with 490 m at 12 from 50,000 m on. It gives 0–50,000 (2.000, 0.000) and
+   50,000–100,000 (2.098, 0.985). With a `min_difference` of 0.5 it's one section (2.049, 0.698), and
+   its change from a survey without the patch is 0.049. Only the spread hints at it, and nothing says
+   where it is. A patch of 500 m gets its own section, with a mean of 12. README.md says that a turn
+   near a cut is passed over, but its limits don't mention this. Should such a patch be widened to the
+   minimum? That would need a cut that isn't at a turn.
+2. **One false reading can hide a real step, and `min_difference` doesn't help.** With a minimum of
+   500 m, 5 km at 1.5 and then 5 km at 5 is cut at 5,000 m. If a faulty profiler sends 9,999 at
+   2,000 m, that's accepted, and gives 0–2,000 (1.500, 0.000) and 2,000–10,000 (16.184, 353.171). So
+   3 km of good road is shown as very rough. A `min_difference` of 0.5 gives the same, and the survey
+   can't be corrected or withdrawn. Should a route have a highest believable reading?
+3. **Restoring a backup brings back a truck's key that was revoked since.** I took a backup, revoked
+   a key, and restored as `stet doc SQL-OPERATIONS.backups` says. Sessions had ended, but the key could
+   upload again. That page warns of this, but README.md says nothing about restoring.
+
+### Slow, but not a bug
+- An older copy that's left running, against README.md's advice, keeps taking jobs that it can't save.
+  One small survey waited four minutes beside a new copy, and four more once the old one was stopped.
+- Twenty changes to a route at once, while its largest survey's sections were being saved, held up an
+  upload to another route for 8 s.
+- With `STET_MEMORY=256M`, 2 of 12 of the largest sheets at once were refused, with 503 and 507.
