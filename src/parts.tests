@@ -1,5 +1,6 @@
 import csv
-import json
+import format { Flat }
+import json { Json }
 import keys { FakeKeys }
 import random
 import tasks
@@ -38,7 +39,46 @@ fn read_part(engineer: TestClient, query: Str, limit: Int) -> List<Section> {
 fn shown(engineer: TestClient, query: Str) -> Text {
   rows = read_part(engineer, query, 1)
   expect read_pages<Section>(engineer, "/surveys/1/sections?{query}", 1_000) == rows
-  rows.map(row => "{row.start_m}-{row.end_m} ({row.mean}, {row.std_dev})").join(", ")
+  rows.map(describe).join(", ")
+}
+
+fn describe(row: Section) -> Text { "{row.start_m}-{row.end_m} ({row.mean}, {row.std_dev})" }
+
+// A row of a part, as a client reads it.
+data Received is Json {
+  section: Flat<Section>,
+  inside_m: Int,
+  inside_mean: Measure,
+  inside_std_dev: Measure,
+}
+
+// Reads a part of survey 1 in pages and as a sheet, which have to agree.
+fn read_rows(engineer: TestClient, query: Str, limit: Int) -> List<Received> {
+  rows = read_pages<Received>(engineer, "/surveys/1/sections?{query}", limit)
+  sheet = engineer.get("/surveys/1/sections.csv?{query}")
+  expect sheet.header("content-disposition").contains("A1 2027-03-01 sections.csv")
+  lines = csv.rows(sheet.body, ',').map(cells => cells.join("|"))
+  expect lines[0] == "{section_columns}|inside_m|inside_mean|inside_std_dev"
+  expect lines[1..] == rows.map(row => {
+    "{cells_of(row.section.value)}|{row.inside_m}|{row.inside_mean}|{row.inside_std_dev}"
+  })
+
+  rows
+}
+
+const section_columns: Str = "route_id|surveyed_on|start_m|end_m|length_m|mean|std_dev"
+
+fn cells_of(row: Section) -> Text {
+  "1|2027-03-01|{row.start_m}|{row.end_m}|{row.end_m - row.start_m}|{row.mean}|{row.std_dev}"
+}
+
+// Writes each row as `shown` does, and then "[inside_m, inside_mean, inside_std_dev]".
+fn shown_inside(engineer: TestClient, query: Str) -> List<Text> {
+  rows = read_rows(engineer, query, 1)
+  for limit in [2, 1_000] { expect read_rows(engineer, query, limit) == rows }
+  rows.map(row => {
+    "{describe(row.section.value)} [{row.inside_m}, {row.inside_mean}, {row.inside_std_dev}]"
+  })
 }
 
 test "a part leaves out the sections that only touch it" {
@@ -96,6 +136,56 @@ test "a section is shown whole if what's left would be too like its neighbor" {
     expect shown(boss, "from_m=30&to_m=50") == "30-50 (2.000, 0.000)"
     _ = scene.sections_after(boss, `{"breaks_m":[50]}`, 1)
     expect shown(boss, "from_m=30&to_m=70") == "30-50 (2.000, 0.000), 50-70 (5.000, 0.000)"
+  })
+}
+
+test "the last 300 m of a long section have figures of their own" {
+  with_server(() => {
+    (boss, _) = set_up_survey(json.encode(List.filled(9_990, 1) + List.filled(10, 9)))
+    _ = scene.sections_after(boss, `{"min_section_m":500}`, 1)
+    expect shown_inside(boss, "from_m=99700") == ["0-100000 (1.008, 0.253) [300, 3.667, 3.771]"]
+  })
+}
+
+test "a row that's too short to trim says how much of it is in the part" {
+  with_server(() => {
+    (boss, _) = set_up_survey()
+    expect shown_inside(boss, "to_m=30") == ["0-30 (1.000, 0.000) [30, 1.000, 0.000]"]
+    expect shown_inside(boss, "from_m=30") == [
+      "0-40 (1.250, 0.433) [10, 2.000, 0.000]",
+      "40-80 (6.000, 0.707) [40, 6.000, 0.707]",
+      "80-120 (1.750, 0.433) [40, 1.750, 0.433]",
+    ]
+
+    _ = scene.sections_after(boss, `{"breaks_m":[10]}`, 1)
+    expect shown_inside(boss, "to_m=10") == ["0-40 (1.250, 0.433) [10, 1.000, 0.000]"]
+  })
+}
+
+test "a row that's too like its neighbor to trim says how much of it is in the part" {
+  with_server(() => {
+    (boss, _) = set_up_survey("[1, 1, 2, 2, 8, 8, 9, 9]")
+    _ = scene.sections_after(boss, `{"min_difference":7}`, 1)
+    expect shown_inside(boss, "from_m=20")
+      == ["0-40 (1.500, 0.500) [20, 2.000, 0.000]", "40-80 (8.500, 0.500) [40, 8.500, 0.500]"]
+  })
+}
+
+test "the inside figures come just when from_m or to_m is sent, whatever road that leaves" {
+  with_server(() => {
+    (boss, _) = set_up_survey()
+    for query in ["from_m=0", "to_m=120", "from_m=0&to_m=500"] {
+      expect shown_inside(boss, query) == [
+        "0-40 (1.250, 0.433) [40, 1.250, 0.433]",
+        "40-80 (6.000, 0.707) [40, 6.000, 0.707]",
+        "80-120 (1.750, 0.433) [40, 1.750, 0.433]",
+      ]
+    }
+
+    expect shown_inside(boss, "from_m=120") == []
+    expect boss.get("/surveys/1/sections?limit=1").json_at("items")
+      == `[{"start_m":0,"end_m":40,"mean":1.250,"std_dev":0.433}]`
+    expect not boss.get("/surveys/1/sections.csv").contains("inside")
   })
 }
 
