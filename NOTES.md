@@ -1,12 +1,7 @@
 # Notes
 
 ## Open questions
-**May a trimmed section be shorter than the minimum, or be too like its neighbor?** The ticket for
-`from_m` and `to_m` trims every section that runs past them, and doesn't mention rules 2 and 13, which
-that can break. With a minimum of 20 m, `from_m=30` would leave just 10 m of the section 0–40. None of
-its cases does this. The rules are kept, so such a section is shown whole, and its row has road that's
-outside the part. That will be common where sections are near the minimum length. If planners would
-rather have the short row, rules 2 and 13 need an exception for a part's two ends.
+None.
 
 ## Rules that must always hold
 1. A survey's sections cover the surveyed route exactly, end to end, with no gaps or overlaps. That
@@ -37,6 +32,8 @@ rather have the short row, rules 2 and 13 need an exception for a part's two end
 16. Each row of a part has the mean and the standard deviation of just the readings from its start to
     its end.
 17. Asking for a part changes nothing that's saved.
+18. A part's `inside_m` add up to exactly the surveyed road between `from_m` and `to_m`, and no reading
+    outside it counts in an `inside_mean` or an `inside_std_dev`.
 
 ## Other rules
 - An admin's `role` is a number from 1, and is higher for one who was added later. Those from before
@@ -77,7 +74,7 @@ rather have the short row, rules 2 and 13 need an exception for a part's two end
   first. A `next` from a build before this rule gets 400 too, and so does one for sections or a
   comparison from a build before routes had breaks. `limit` may differ from page to page.
 - Two parts are the same list if they have the same surveyed road, so one that has all of the survey
-  is the whole list.
+  shares its `next` with the whole list. Its rows still have the three inside figures.
 - An empty `from_m` or `to_m` gets 400. A 400 for either comes before a 404 or a 409.
 - A section at the end of a part is shown whole if what's left of it would be shorter than the minimum,
   unless the whole survey is. Then it's also shown whole if its trimmed mean would differ from the next

@@ -21,29 +21,6 @@ fn set_up_survey(readings: Str = road, start_m: Int = 0) -> (TestClient, TestCli
   (boss, truck)
 }
 
-// Reads a part of survey 1 in pages and as a sheet, which have to agree.
-fn read_part(engineer: TestClient, query: Str, limit: Int) -> List<Section> {
-  rows = read_pages<Section>(engineer, "/surveys/1/sections?{query}", limit)
-  sheet = engineer.get("/surveys/1/sections.csv?{query}")
-  expect sheet.header("content-disposition").contains("A1 2027-03-01 sections.csv")
-  lines = csv.rows(sheet.body, ',').map(cells => cells.join("|"))
-  expect lines[0] == "route_id|surveyed_on|start_m|end_m|length_m|mean|std_dev"
-  expect lines[1..] == rows.map(row => {
-    "1|2027-03-01|{row.start_m}|{row.end_m}|{row.end_m - row.start_m}|{row.mean}|{row.std_dev}"
-  })
-
-  rows
-}
-
-// Writes a part's rows as "start-end (mean, standard deviation)".
-fn shown(engineer: TestClient, query: Str) -> Text {
-  rows = read_part(engineer, query, 1)
-  expect read_pages<Section>(engineer, "/surveys/1/sections?{query}", 1_000) == rows
-  rows.map(describe).join(", ")
-}
-
-fn describe(row: Section) -> Text { "{row.start_m}-{row.end_m} ({row.mean}, {row.std_dev})" }
-
 // A row of a part, as a client reads it.
 data Received is Json {
   section: Flat<Section>,
@@ -52,12 +29,17 @@ data Received is Json {
   inside_std_dev: Measure,
 }
 
-// Reads a part of survey 1 in pages and as a sheet, which have to agree.
-fn read_rows(engineer: TestClient, query: Str, limit: Int) -> List<Received> {
+// Reads all of survey 1 in pages and as a sheet, which have to agree.
+fn read_whole(engineer: TestClient) -> List<Section> {
+  rows = read_pages<Section>(engineer, "/surveys/1/sections", 1_000)
+  expect sheet_lines(engineer, "") == ["{section_columns}"] + rows.map(cells_of)
+  rows
+}
+
+// The same, for a part.
+fn read_part(engineer: TestClient, query: Str, limit: Int) -> List<Received> {
   rows = read_pages<Received>(engineer, "/surveys/1/sections?{query}", limit)
-  sheet = engineer.get("/surveys/1/sections.csv?{query}")
-  expect sheet.header("content-disposition").contains("A1 2027-03-01 sections.csv")
-  lines = csv.rows(sheet.body, ',').map(cells => cells.join("|"))
+  lines = sheet_lines(engineer, query)
   expect lines[0] == "{section_columns}|inside_m|inside_mean|inside_std_dev"
   expect lines[1..] == rows.map(row => {
     "{cells_of(row.section.value)}|{row.inside_m}|{row.inside_mean}|{row.inside_std_dev}"
@@ -66,20 +48,40 @@ fn read_rows(engineer: TestClient, query: Str, limit: Int) -> List<Received> {
   rows
 }
 
+fn sheet_lines(engineer: TestClient, query: Str) -> List<Text> {
+  sheet = engineer.get("/surveys/1/sections.csv?{query}")
+  expect sheet.header("content-disposition").contains("A1 2027-03-01 sections.csv")
+  csv.rows(sheet.body, ',').map(cells => cells.join("|"))
+}
+
 const section_columns: Str = "route_id|surveyed_on|start_m|end_m|length_m|mean|std_dev"
 
 fn cells_of(row: Section) -> Text {
   "1|2027-03-01|{row.start_m}|{row.end_m}|{row.end_m - row.start_m}|{row.mean}|{row.std_dev}"
 }
 
+// Writes a part's rows as "start-end (mean, standard deviation)".
+fn shown(engineer: TestClient, query: Str) -> Text {
+  rows = if query.is_empty() {
+    read_whole(engineer)
+  } else {
+    read_part(engineer, query, 1_000).map(row => row.section.value)
+  }
+
+  expect read_pages<Section>(engineer, "/surveys/1/sections?{query}", 1) == rows
+  rows.map(describe).join(", ")
+}
+
 // Writes each row as `shown` does, and then "[inside_m, inside_mean, inside_std_dev]".
 fn shown_inside(engineer: TestClient, query: Str) -> List<Text> {
-  rows = read_rows(engineer, query, 1)
-  for limit in [2, 1_000] { expect read_rows(engineer, query, limit) == rows }
+  rows = read_part(engineer, query, 1)
+  for limit in [2, 1_000] { expect read_part(engineer, query, limit) == rows }
   rows.map(row => {
     "{describe(row.section.value)} [{row.inside_m}, {row.inside_mean}, {row.inside_std_dev}]"
   })
 }
+
+fn describe(row: Section) -> Text { "{row.start_m}-{row.end_m} ({row.mean}, {row.std_dev})" }
 
 test "a part leaves out the sections that only touch it" {
   with_server(() => {
@@ -285,7 +287,7 @@ data Road { start_m: Int, readings: List<Roughness>, settings: Settings, saved: 
 fn Road.set_up(start_m: Int, readings: [Roughness], settings: Settings) -> (TestClient, Road) {
   (boss, _) = set_up_survey(json.encode(readings), start_m)
   _ = scene.sections_after(boss, json.encode(settings), 1)
-  (boss, Road { start_m, readings, settings, saved: read_part(boss, "", 1_000) })
+  (boss, Road { start_m, readings, settings, saved: read_whole(boss) })
 }
 
 // In slow words, the row for these places, each of which has a reading.
@@ -328,7 +330,8 @@ fn Road.check(self, engineer: TestClient, from_m: Int, to_m: Int, limit: Int) {
     whole.push(section)
   }
 
-  rows = read_part(engineer, "from_m={from_m}&to_m={to_m}", limit)
+  received = read_part(engineer, "from_m={from_m}&to_m={to_m}", limit)
+  rows = received.map(row => row.section.value)
   expect @allows(rows) and rows.size == trimmed.size
   if @allows(trimmed) { expect rows == trimmed }
   for at, row in rows {
@@ -344,8 +347,19 @@ fn Road.check(self, engineer: TestClient, from_m: Int, to_m: Int, limit: Int) {
     }
   }
 
+  var surveyed_m = 0
   for at_m in max(from_m, @start_m)..min(to_m, @start_m + 10 * @readings.size) by 10 {
     expect rows.count(row => row.start_m <= at_m < row.end_m) == 1
+    surveyed_m += 10
+  }
+
+  // Whether a row is trimmed or whole, its inside figures are of just the road that was asked for.
+  expect received.sum(row => row.inside_m) == surveyed_m
+  for row in received {
+    places = places_of(row.section.value).filter(at_m => from_m <= at_m < to_m)
+    inside = @measure(places)
+    expect (row.inside_m, row.inside_mean, row.inside_std_dev)
+      == (10 * places.size, inside.mean, inside.std_dev)
   }
 }
 
@@ -364,7 +378,7 @@ test "a part may begin and end anywhere about a survey's sections" {
       for to_m in from_m + 10..=150 by 10 { survey.check(boss, from_m, to_m, 1 + to_m % 3) }
     }
 
-    expect read_part(boss, "", 1_000) == survey.saved
+    expect read_whole(boss) == survey.saved
   })
 }
 
