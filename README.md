@@ -78,10 +78,19 @@ Each is a multiple of 10 from 0 to 102,000,000, and `from_m` has to be the lesse
 One that's left out is the survey's own end, and either may lie outside the survey. Send them again
 with each `after`.
 
-**Check where the first row begins and the last ends.** A section is shown whole, with its own figures,
-if trimming would leave it shorter than the minimum, or nearer to the next row's mean than
-`min_difference`. So `from_m=20` there begins with 0–40, and two parts that meet may have some of the
-same road. To have sections end at a district's line, add it to the route's `breaks_m`.
+A section is shown whole, with its own figures, if trimming would leave it shorter than the minimum, or
+nearer to the next row's mean than `min_difference`. So a part's first and last rows may have road
+that's outside it. Whenever you send `from_m` or `to_m`, every row has three more fields, which are the
+sheet's last three columns:
+
+| Field | What it is |
+|-|-|
+| `inside_m` | How many of the row's metres are in the part |
+| `inside_mean`, `inside_std_dev` | The mean and standard deviation of just those metres' readings |
+
+So `from_m=20` there begins with 0–40, whose `inside_m` is 20. **To add up districts, use `inside_m`,**
+since `length_m` may count road twice. To have sections end at a district's line, add it to the route's
+`breaks_m`.
 
 ## Handing over to a new admin
 Do this when an admin leaves, or their password is lost or stolen.

@@ -1,15 +1,19 @@
 // The part of a survey that a planner asks for, such as a district's or a contract's.
+import format { Flat }
+import json { Json }
 import server/http
 import ./route_settings { Settings }
 import ./sections { Section, is_break, is_mean, is_spread }
 import ./surveys { Survey }
-import ./units { Bound, Roughness, max_readings, spacing_m }
+import ./units { Bound, Measure, Roughness, max_readings, spacing_m }
 
 pub data Bounds { from_m: Bound?, to_m: Bound? }
   where not (from_m is some(from) and to_m is some(to) and from >= to),
     "must have a from_m that's less than its to_m"
 
 pub Bounds is http.Query { null_is_none = false }
+
+pub fn Bounds.asks_for_part(self) -> Bool { @from_m is not none or @to_m is not none }
 
 // The surveyed road from from_m up to to_m. There's none unless from_m is the lesser.
 pub data Part { from_m: Int, to_m: Int }
@@ -35,6 +39,36 @@ pub fn Part.is_all_of(self, survey: Survey) -> Bool {
 
 pub fn Part.holds(self, section: Section) -> Bool {
   @from_m <= section.start_m and section.end_m <= @to_m
+}
+
+// The road that's both in the part and in the section.
+pub fn Part.overlap(self, section: Section) -> Part {
+  // **Nothing outside.** It has every metre that's in both, and no other.
+  claim every at_m: Int {
+    (result.from_m <= at_m < result.to_m)
+      == (@from_m <= at_m < @to_m and section.start_m <= at_m < section.end_m)
+  }
+
+  Part { from_m: max(@from_m, section.start_m), to_m: min(@to_m, section.end_m) }
+}
+
+// A section as a part shows it, which may be whole, and the figures of just its road in the part.
+pub data PartRow {
+  section: Flat<Section>,
+  inside_m: Int,
+  inside_mean: Measure,
+  inside_std_dev: Measure,
+}
+
+pub PartRow is Json
+
+pub fn PartRow.of(shown: Section, inside: Section) -> PartRow {
+  PartRow {
+    section: Flat(shown),
+    inside_m: inside.end_m - inside.start_m,
+    inside_mean: inside.mean,
+    inside_std_dev: inside.std_dev,
+  }
 }
 
 // A saved section, and what's left of it inside a part.
@@ -115,4 +149,19 @@ pub proof fn neighbors_stay_distinct(
     second.row(some(first), survey, settings),
     settings,
   )
+}
+
+spec fn length_m(part: Part) -> Int { max(part.to_m - part.from_m, 0) }
+
+// **Counted once.** The overlaps with sections that run end to end add up to all that the part has
+// of their road.
+pub proof fn overlaps_add_up(part: Part, saved: [Section]) {
+  require saved.size >= 1
+  require every section in saved { section.start_m < section.end_m }
+  require every at in 1..saved.size { saved[at].start_m == saved[at - 1].end_m }
+  claim saved[0].start_m < saved[saved.size - 1].end_m
+  claim saved.sum(section => length_m(part.overlap(section)))
+    == max(min(part.to_m, saved[saved.size - 1].end_m) - max(part.from_m, saved[0].start_m), 0)
+
+  if saved.size > 1 { overlaps_add_up(part, saved[..saved.size - 1]) }
 }

@@ -2,6 +2,7 @@
 // another.
 import csv
 import error
+import json
 import sql
 import server/db { Page, Tx }
 import server/http
@@ -12,7 +13,7 @@ import server/verbs { Verbs }
 import ./access { Engineer }
 import ./comparison { Change, SharedRoad }
 import ./cursors
-import ./parts { Bounds, Part, Trim }
+import ./parts { Bounds, Part, PartRow, Trim }
 import ./route_settings { Settings }
 import ./sections { Section }
 import ./surveys { Survey }
@@ -46,25 +47,19 @@ fn list_sections(
   id: Int,
   bounds: Bounds,
   paging: Paging,
-) -> Page<Section> {
+) -> http.Response {
   survey = find_sectioned(engineer, edit tx, id)
   part = bounds.part_of(survey)
-  if part.is_all_of(survey) {
-    return page_of_sections(
-      engineer,
-      edit tx,
-      :sections(id),
-      survey,
-      access.sections(engineer),
-      paging,
-    )
+  page = if part.is_all_of(survey) {
+    page_of_sections(engineer, edit tx, :sections(id), survey, access.sections(engineer), paging)
+  } else {
+    listing = cursors.Listing.part(id, part.from_m, part.to_m)
+    page_of_sections(engineer, edit tx, listing, survey, sections_in(engineer, part), paging)
   }
 
-  listing = cursors.Listing.part(id, part.from_m, part.to_m)
-  var page =
-    page_of_sections(engineer, edit tx, listing, survey, sections_in(engineer, part), paging)
-  trim_ends(engineer, edit tx, survey, part, edit page.items)
-  page
+  if not bounds.asks_for_part() { return http.json(200, json.encode(page)) }
+  items = page.items.map(section => part_row(engineer, edit tx, survey, part, section))
+  http.json(200, json.encode(Page { items, next: page.next }))
 }
 
 // Leaves out a section that only touches the part. With a condition for each end, Postgres expects
@@ -73,21 +68,15 @@ fn sections_in(engineer: Engineer, part: Part) -> sql.Rows<access.Sections> {
   access.sections(engineer).where("greatest(start_m, {part.from_m}) < least(end_m, {part.to_m})")
 }
 
-fn trim_ends(engineer: Engineer, edit tx: Tx, survey: Survey, part: Part, edit rows: [Section]) {
-  for edit section in rows {
-    if not part.holds(section) { section = end_row(engineer, edit tx, survey, part, section) }
-  }
-}
-
 // It reads the section's neighbor itself, so a row is the same on any page and in the sheet.
-fn end_row(
+fn part_row(
   engineer: Engineer,
   edit tx: Tx,
   survey: Survey,
   part: Part,
   section: Section,
-) -> Section {
-  require not part.holds(section)
+) -> PartRow {
+  if part.holds(section) { return PartRow.of(section, inside: section) }
 
   settings = row.required(
     tx.one<Settings>("select * from {access.routes(engineer)} where id = {survey.route_id}")
@@ -99,14 +88,15 @@ fn end_row(
     where survey_id = {survey.id} and (start_m = {section.end_m} or end_m = {section.start_m})
     """)
   own = trim(engineer, edit tx, survey.id, part, section)
-  own.row(neighbor.map(other => trim(engineer, edit tx, survey.id, part, other)), survey, settings)
+  next = neighbor.map(other => trim(engineer, edit tx, survey.id, part, other))
+  PartRow.of(own.row(next, survey, settings), inside: own.left)
 }
 
 fn trim(engineer: Engineer, edit tx: Tx, id: Int, part: Part, section: Section) -> Trim {
   if part.holds(section) { return Trim { whole: section, left: section } }
 
-  (start_m, end_m) = (max(section.start_m, part.from_m), min(section.end_m, part.to_m))
-  Trim.of(section, start_m, readings_between(engineer, edit tx, id, start_m, end_m))
+  Part { from_m, to_m } = part.overlap(section)
+  Trim.of(section, from_m, readings_between(engineer, edit tx, id, from_m, to_m))
 }
 
 // Returns a page of those of the rows that are the survey's.
@@ -132,27 +122,33 @@ fn download_sections(
   id: Int,
   bounds: Bounds,
 ) -> http.Response {
-  (survey, route_name, all_sections) = db.snapshot(tx => {
+  (survey, route_name, rows) = db.snapshot(tx => {
     found = find_sectioned(engineer, edit tx, id)
     name = tx.one<Text>("select name from {access.routes(engineer)} where id = {found.route_id}")
     part = bounds.part_of(found)
-    var rows = tx.all<Section>(
+    saved = tx.all<Section>(
       "select * from {sections_in(engineer, part)} where survey_id = {id} order by start_m"
     )
-    trim_ends(engineer, edit tx, found, part, edit rows)
-    (found, row.required(name), rows)
+    shown = saved.map(section => part_row(engineer, edit tx, found, part, section))
+    (found, row.required(name), shown)
   })
 
-  sheet = request.compute(() => sheet_of(survey, all_sections))
+  sheet = request.compute(() => sheet_of(survey, rows, bounds.asks_for_part()))
   sheets.download("{route_name} {survey.surveyed_on} sections.csv", sheet)
 }
 
 // Each row has its route and date, so that several sheets can be pasted into one plan.
-fn sheet_of(survey: Survey, all_sections: [Section]) -> csv.Writer {
+fn sheet_of(survey: Survey, rows: [PartRow], is_part: Bool) -> csv.Writer {
   var sheet = csv.Writer.for_people(',')
-  sheet.write_row(["route_id", "surveyed_on", "start_m", "end_m", "length_m", "mean", "std_dev"])
-  for section in all_sections {
-    sheet.write_row([
+  var columns: List<Text> = [
+    "route_id", "surveyed_on", "start_m", "end_m", "length_m", "mean", "std_dev",
+  ]
+  if is_part { columns += ["inside_m", "inside_mean", "inside_std_dev"] }
+  sheet.write_row(columns)
+
+  for shown in rows {
+    section = shown.section.value
+    var cells: List<Text> = [
       "{survey.route_id}",
       "{survey.surveyed_on}",
       "{section.start_m}",
@@ -160,7 +156,12 @@ fn sheet_of(survey: Survey, all_sections: [Section]) -> csv.Writer {
       "{section.end_m - section.start_m}",
       "{section.mean}",
       "{section.std_dev}",
-    ])
+    ]
+    if is_part {
+      cells += ["{shown.inside_m}", "{shown.inside_mean}", "{shown.inside_std_dev}"]
+    }
+
+    sheet.write_row(cells)
   }
 
   sheet
