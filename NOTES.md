@@ -34,6 +34,7 @@ None.
 17. Asking for a part changes nothing that's saved.
 18. A part's `inside_m` add up to exactly the surveyed road between `from_m` and `to_m`, and no reading
     outside it counts in an `inside_mean` or an `inside_std_dev`.
+19. No sheet, part or comparison of a survey that the limits allow is refused for its CPU time.
 
 ## Other rules
 - An admin's `role` is a number from 1, and is higher for one who was added later. Those from before

@@ -2,6 +2,7 @@
 // fails every time here, and not just on a slow day. test/largest.py tries the real time.
 import json
 import keys { FakeKeys }
+import tasks
 import server/scenarios { TestClient, checkpoint }
 import ./scene { with_server }
 
@@ -36,5 +37,32 @@ test "a sheet of 200,000 sections is within the CPU limit" {
     expect download(boss, "from_m=10")
       == (199_999, "1,2027-03-01,10,20,10,2.000,0.000,10,2.000,0.000")
     expect not since.was_logged("CPU")
+  })
+}
+
+// Two engineers at once ask for each kind of read, of the whole survey and of a part.
+fn read_in_every_way(engineer: TestClient, part: Str) {
+  since = checkpoint()
+  for path in [
+    "sections",
+    "sections?{part}",
+    "sections.csv",
+    "sections.csv?{part}",
+    "comparison/1",
+  ] {
+    expect tasks.map_index(2, _ => engineer.get("/surveys/1/{path}").status()) == [200, 200]
+    expect not since.was_logged("CPU")
+  }
+}
+
+// The last station and the highest readings give the widest rows. The first settings give the most
+// rows, and the second two rows, both of whose readings have to be read for each end of the part.
+test "each read of the largest survey is within the CPU limit, however it's sectioned" {
+  set_time_limit(5m)
+  settings = each(`{"min_section_m":10}`, `{"min_section_m":999000,"breaks_m":[100000000]}`)
+  with_server(() => {
+    boss = set_up_zigzag(99_000_000, 9_999)
+    _ = scene.sections_after(boss, settings, 1)
+    read_in_every_way(boss, "from_m=99000010&to_m=100999990")
   })
 }

@@ -6,15 +6,17 @@ import csv
 import io
 import json
 import os
+import pathlib
 import random
 import subprocess
+import sys
 import threading
 import time
 import urllib.error
 import urllib.request
 
 READINGS, BATCH = 200_000, 10_000
-FIGURES = ("start_m", "end_m", "mean", "std_dev")
+FIGURES = ("start_m", "end_m", "mean", "std_dev", "inside_m", "inside_mean", "inside_std_dev")
 PASSWORD = "the admin's password for tests"
 
 
@@ -140,12 +142,12 @@ def check_settings(admin, truck):
     assert checked_sheet(admin, first, zigzag, 10, 1001) == [2_000_000]
     whole = {"start_m": 0, "end_m": 2_000_000, "mean": 1.5, "std_dev": 0.5}
     assert ok("GET", f"/surveys/{first}/sections", admin)["items"] == [whole]
-    assert part(admin, first, "from_m=10") == [(10, 2_000_000, 1.5, 0.5)]
+    assert part(admin, first, "from_m=10") == [(10, 2_000_000, 1.5, 0.5, 1_999_990, 1.5, 0.5)]
 
     # Two rows that are both trimmed take the most readings to work out.
     ok("PATCH", f"/routes/{route}", admin, {"breaks_m": [1_000_000]})
     checked_sheet(admin, first, zigzag, 10, 1001, {1_000_000})
-    halves = [(10, 1_000_000, 1.5, 0.5), (1_000_000, 1_999_990, 1.5, 0.5)]
+    halves = [(start, start + 999_990, 1.5, 0.5, 999_990, 1.5, 0.5) for start in (10, 1_000_000)]
     assert part(admin, first, "from_m=10&to_m=1999990") == halves
 
     # The most breaks, first with nothing else left, and then with joins all over a noisy road.
@@ -186,6 +188,12 @@ def check():
     assert after is None
     inner = part(admin, first, "from_m=10&to_m=1999990")
     assert [row[0] for row in inner] == list(range(10, 1_999_990, 10))
+    assert all(row[4:] == (10, *row[2:4]) for row in inner)
+
+    # A busy server lets fewer requests run past their CPU limit.
+    with concurrent.futures.ThreadPoolExecutor(12) as pool:
+        path = f"/surveys/{first}/sections.csv?from_m=0"
+        assert list(pool.map(lambda _: call("GET", path, admin)[0], range(12))) == [200] * 12
 
     # A noisy road that changes every 5 km is cut just there.
     ok("PATCH", f"/routes/{route}", admin, {"min_section_m": 500})
@@ -203,8 +211,12 @@ def check():
 
 
 settings = {**os.environ, "ADMIN_NAME": "admin", "ADMIN_PASSWORD": PASSWORD}
-with subprocess.Popen([os.environ["PROGRAM"]], env=settings) as server:
+log = pathlib.Path("server.log")
+with subprocess.Popen([os.environ["PROGRAM"]], env=settings, stderr=log.open("w")) as server:
     try:
         check()
     finally:
         server.terminate()
+        print(log.read_text(), file=sys.stderr)
+over_limit = [line for line in log.read_text().splitlines() if "CPU" in line]
+assert not over_limit, over_limit
