@@ -21,9 +21,14 @@ import ./units { Revision, Roughness }
 
 pub fn add_routes(edit router: http.Router<Text>) {
   router.query("GET /surveys/:id", find_survey)
-  router.query("GET /surveys/:id/sections", list_sections)
-  router.read("GET /surveys/:id/sections.csv", download_sections)
-  router.query("GET /surveys/:id/comparison/:baseline_id", compare)
+
+  // Each of these may go through all of a survey's sections or readings. The widest sheet takes
+  // about 0.1 s, or 0.3 s in a development build, and a busy machine can be several times slower.
+  router.with(http.Options { cpu: 5s }, group => {
+    group.query("GET /surveys/:id/sections", list_sections)
+    group.read("GET /surveys/:id/sections.csv", download_sections)
+    group.query("GET /surveys/:id/comparison/:baseline_id", compare)
+  })
 }
 
 type Paging = owned.Wanted<1_000>
