@@ -2,28 +2,10 @@
 """Hands over between real copies of the server, where hashing a password takes real time."""
 import concurrent.futures
 import contextlib
-import json
 import os
 import subprocess
-import time
-import urllib.error
-import urllib.request
 
-PASSWORD = "the admin's password for tests"
-
-
-def call(port, method, path, token=None, body=None):
-    """Returns the reply's status and its JSON, if it has any."""
-    headers = {"content-type": "application/json"}
-    if token:
-        headers["authorization"] = f"Bearer {token}"
-    data = None if body is None else json.dumps(body).encode()
-    request = urllib.request.Request(f"http://127.0.0.1:{port}{path}", data, headers, method=method)
-    try:
-        with urllib.request.urlopen(request, timeout=90) as reply:
-            return reply.status, json.loads(reply.read() or "null")
-    except urllib.error.HTTPError as refusal:
-        return refusal.code, json.loads(refusal.read())
+from client import PASSWORD, call, log_in
 
 
 class Admin:
@@ -36,15 +18,7 @@ class Admin:
         running.callback(server.terminate)
 
     def log_in(self):
-        login, began = {"name": self.name, "password": PASSWORD}, time.monotonic()
-        while True:
-            try:
-                status, self.account = call(self.port, "POST", "/login", body=login)
-                break
-            except OSError:
-                assert time.monotonic() - began < 120, "gave up waiting for startup"
-                time.sleep(0.1)
-        assert status == 200, self.account
+        self.account = log_in(self.port, self.name)
 
     def call(self, method, path, body=None):
         return call(self.port, method, path, self.account["token"], body)
