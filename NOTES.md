@@ -35,6 +35,8 @@ None.
 18. A part's `inside_m` add up to exactly the surveyed road between `from_m` and `to_m`, and no reading
     outside it counts in an `inside_mean` or an `inside_std_dev`.
 19. No sheet, part or comparison of a survey that the limits allow is refused for its CPU time.
+20. A key that was revoked or replaced never works again, even after a restore that's done as README.md
+    says.
 
 ## Other rules
 - An admin's `role` is a number from 1, and is higher for one who was added later. Those from before

@@ -255,3 +255,27 @@ test "a database from before these rules goes on with the surveys that it has" {
     expect scene.spans(boss, 2) == "0-30 30-60"
   })
 }
+
+test "an upgrade ends no key, and its truck goes on with the survey that it began" {
+  rows: List<Sql> = [
+    "insert into route values (1, 'A1', 20)",
+    "insert into truck values (1, 'north')",
+    "insert into survey values (1, 1, 1, '2026-06-01', 0, 0, 'uploading')",
+
+    // The build that had 33 steps made this key, just for this test.
+    """
+      insert into st_key (id, sum, holder, maker, scopes, name, made, kind)
+      values ('18ab3566126c68d6', sha256('[REDACTED]'), 'tenant:device:1',
+        'an admin', '', 'north', now(), 'device')
+      """,
+  ]
+  settings: List<Text> = ["ADMIN_NAME=admin", "ADMIN_PASSWORD={scene.admin_password}"]
+  test_db.run(server.main, Migrations.steps[..33], settings: settings, inserts: rows, () => {
+    truck = scenarios.as_user("north")
+      .with_header("authorization", "Bearer [REDACTED]")
+    expect try_send(truck, 1, 0, "[1, 1, 5, 5]").status() == 200
+    expect scene.try_complete(truck, 1, 40).status() == 200
+    boss = scene.admin()
+    expect scene.spans(boss, 1) == "0-20 20-40"
+  })
+}
