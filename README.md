@@ -104,6 +104,38 @@ Do this when an admin leaves, or their password is lost or stolen.
 5. The engineers whom they added stay, and the old admin chose their first passwords. Remove any whom
    you don't know, and have the others change theirs.
 
+## Backing up and restoring
+You can take a backup while the service runs:
+
+    pg_dump -Fc -f roads.dump roads
+
+To restore it, stop every copy of the service, and make a new database that's marked as a copy:
+
+    createdb -O app restored
+    pg_restore --single-transaction -d restored roads.dump
+    psql -d restored -c 'update st_origin set is_copy = true'
+
+The first start on a marked copy ends every session and **every truck's key,** since a backup can't say
+which were revoked later. An ordinary restart or an upgrade ends none. So run that last line after any
+kind of restore, such as from a snapshot, and before the service starts. Start this build first, as an
+older one would use up the mark and keep the keys. If an older one has already served a restored
+database, stop it and run that line again.
+
+**Removed engineers and admins do come back, and so do old passwords.** Deal with them before anyone
+else can reach the service:
+1. Start one copy, with DATABASE_URL naming the new database, on a HOST and a PORT that only you can
+   reach. Give it an ADMIN_NAME that has never been used, and a new ADMIN_PASSWORD. That admin can
+   remove any other.
+2. Log in as that admin, and read `GET /engineers`. Send `DELETE /engineers/:id` for each engineer or
+   admin who had been removed since the backup.
+3. Do the same for each whose password had been changed since, or if you can't tell. Then add them
+   again with a new password: an engineer by `POST /engineers`, and an admin under a new ADMIN_NAME.
+   Those who were first added since the backup need adding again too.
+4. Give each truck that's still in service a new key, with `POST /trucks/:id/key`, and open the service.
+
+With its new key a truck goes on with its surveys, from the `end_m` in `GET /uploads/:id`. One that it
+began after the backup is lost, and its id may go to another survey, so the truck has to begin it again.
+
 ## The API
 Bodies are JSON. Send a session's token or a truck's key as a bearer token. A list is
 `{items, next}`, and takes `?limit=` and `?after=NEXT`, apart from the engineers, who come all at once.

@@ -292,5 +292,8 @@ pub Migrations is db.Schema {
           when (new.status = 'sectioned') execute function require_fitting_sections()
         """,
     ),
+
+    // A backup can't say which keys were revoked or replaced later, so a restore ends them all.
+    db.clear_in_copies("delete from st_key"),
   ]
 }
