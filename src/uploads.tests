@@ -1,5 +1,6 @@
 import keys { FakeKeys }
 import tasks
+import time
 import server/scenarios { TestClient, kill, move_clock, start, wait }
 import server/test_db
 import ./scene { set_up, try_begin, try_send, with_server }
@@ -114,6 +115,27 @@ test "a refusal doesn't use up an idempotency key" {
     expect try_begin(retrying(north, "run 1"), 2).status() == 404
     _ = scene.try_add_route(boss, "A2", 20)
     expect try_begin(retrying(north, "run 1"), 2).status() == 201
+  })
+}
+
+// Sets the clocks of the server and its database. Call it before anyone logs in.
+fn set_clock(to: Moment) { move_clock(to - Clock.now()) }
+
+test "a survey can be dated tomorrow, and no later" {
+  now = each("2027-01-07T00:00:00Z", "2027-01-07T23:59:00Z")
+  with_server(() => {
+    set_clock(time.parse(now) else panic("it's a time"))
+    (_, north) = set_up()
+    for day in ["2027-01-09", "9999-12-31"] {
+      for route_id in [1, 9] {
+        refused = try_begin(retrying(north, "run 1"), route_id, day: day)
+        expect refused.status() == 400 and refused.contains("surveyed_on")
+      }
+    }
+
+    expect survey_count() == 0
+    expect try_begin(retrying(north, "run 1"), 1, day: "2027-01-08").status() == 201
+    expect try_begin(north, 1, day: "1998-05-01").status() == 201
   })
 }
 
