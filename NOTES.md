@@ -37,6 +37,7 @@ None.
 19. No sheet, part or comparison of a survey that the limits allow is refused for its CPU time.
 20. A key that was revoked or replaced never works again, even after a restore that's done as README.md
     says.
+21. No survey begins with a date later than tomorrow, by UTC.
 
 ## Other rules
 - An admin's `role` is a number from 1, and is higher for one who was added later. Those from before
@@ -88,7 +89,11 @@ None.
 - A batch can't leave a gap. It may repeat road that was sent before only with the same readings.
 - A survey can't be completed with no readings, or at another end than its readings'. Afterward it
   takes no new ones. Surveys aren't edited or deleted, so to correct one, upload another.
-- Any truck may survey any route, and a survey's date is whatever its truck says.
+- Any truck may survey any route.
+- Tomorrow goes by the database's clock. The 400 for a later `surveyed_on` comes before a 404 for the
+  route, and doesn't use up an `Idempotency-Key`. A request under a key that has already begun a survey
+  gets that reply again, or 409, whatever its date. A survey that was saved before rule 21 keeps its
+  date, and can still be completed and read.
 - A truck signs an upload by sending its key, and the survey records the truck. The body isn't signed.
 - There's no limit on what one truck stores.
 - A truck has one key at a time. With a new key it can go on with the surveys that it began.

@@ -295,5 +295,12 @@ pub Migrations is db.Schema {
 
     // A backup can't say which keys were revoked or replaced later, so a restore ends them all.
     db.clear_in_copies("delete from st_key"),
+
+    // It's only for new surveys. Those from before this step keep their dates, and can go on.
+    db_rules.on_insert(
+      "survey_is_dated_by_tomorrow",
+      "survey",
+      "new.surveyed_on <= (now() at time zone 'UTC')::date + 1",
+    ).ignorable(),
   ]
 }

@@ -62,6 +62,16 @@ test "a reading is never changed or deleted, and a completed survey gets no more
   })
 }
 
+test "no survey begins with a date later than tomorrow" {
+  with_surveys(() => {
+    expect breaks(
+      "survey_is_dated_by_tomorrow",
+      "insert into survey values (5, 1, 1, '2027-03-03', 0, 0, 'uploading')",
+    )
+    expect refusal("insert into survey values (5, 1, 1, '2027-03-02', 0, 0, 'uploading')") is none
+  })
+}
+
 test "a survey is never deleted, rewritten, shortened or opened again" {
   with_surveys(() => {
     expect breaks("survey_is_kept", "delete from survey where id = 4")
@@ -256,11 +266,11 @@ test "a database from before these rules goes on with the surveys that it has" {
   })
 }
 
-test "an upgrade ends no key, and its truck goes on with the survey that it began" {
+test "an upgrade ends no key, and its truck goes on with a survey that's dated in the future" {
   rows: List<Sql> = [
     "insert into route values (1, 'A1', 20)",
     "insert into truck values (1, 'north')",
-    "insert into survey values (1, 1, 1, '2026-06-01', 0, 0, 'uploading')",
+    "insert into survey values (1, 1, 1, '9999-12-31', 0, 0, 'uploading')",
 
     // The build that had 33 steps made this key, just for this test.
     """
@@ -277,5 +287,7 @@ test "an upgrade ends no key, and its truck goes on with the survey that it bega
     expect scene.try_complete(truck, 1, 40).status() == 200
     boss = scene.admin()
     expect scene.spans(boss, 1) == "0-20 20-40"
+    expect boss.get("/routes/1/surveys").text_at("items.0.surveyed_on") == "9999-12-31"
+    expect boss.get("/surveys/1/sections.csv").body.count("9999-12-31") == 2
   })
 }

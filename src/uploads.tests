@@ -139,6 +139,27 @@ test "a survey can be dated tomorrow, and no later" {
   })
 }
 
+type MinuteInFourYears = Int where 0 <= it < 1_461 * 24 * 60
+
+test "at any time, a survey begins just if it's dated tomorrow or earlier" (
+  minute: MinuteInFourYears,
+  drawn: Date,
+) {
+  set_time_limit(5m)
+  now = Date { year: 2027, month: 1, day: 1 }.start_of_day() + 1m * minute
+  today = time.date(now).day_number()
+  with_server(() => {
+    set_clock(now)
+    (_, truck) = set_up()
+    for day in [drawn] + [-1, 0, 1, 2, 366].map(ahead => Date.from_day_number(today + ahead)) {
+      is_allowed = day.year > 0 and day.start_of_day() <= now + 24h  // Postgres has no year 0.
+      before = survey_count()
+      status = try_begin(truck, 1, day: "{day}").status()
+      expect (status, survey_count() - before) == if is_allowed { (201, 1) } else { (400, 0) }
+    }
+  })
+}
+
 test "a retry begins no second survey, though its truck has a new key" {
   is_revoked_first = each(false, true)
   with_server(() => {
