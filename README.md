@@ -156,7 +156,7 @@ If a page of sections or of a comparison gets 409 `sections_changed`, begin agai
 | Admin | `POST /engineers` `{name, password}`, `GET /engineers`, `DELETE /engineers/:id` | Manages engineers. An admin is an engineer too, but only one who was added later can remove them. Other admins get 403 `outranked` |
 | | `POST /trucks` `{name}` | Adds a truck |
 | | `POST /trucks/:id/key` `{password}`, `DELETE /trucks/:id/key` | Replaces or revokes its `key`, which is shown once. The password is the admin's |
-| Truck | `POST /uploads` `{route_id, surveyed_on, start_m}` | Begins a survey. Send an `Idempotency-Key` header so that a retry within a day doesn't begin another |
+| Truck | `POST /uploads` `{route_id, surveyed_on, start_m}` | Begins a survey. A date later than tomorrow, by UTC, gets 400. Send an `Idempotency-Key` header so that a retry within a day doesn't begin another |
 | | `POST /uploads/:id/readings` `{from_m, readings}` | Adds up to 10,000 readings. It's safe to repeat |
 | | `POST /uploads/:id/complete` `{end_m}` | Ends the upload, and starts the sectioning. It's safe to repeat |
 | | `GET /uploads/:id`, `GET /whoami` | Says how far an upload has got, or whose the key is |

@@ -47,12 +47,20 @@ const key_reused: Str =
   `{"error":"this key was already used for a different request","code":"key_reused"}`
 
 fn add_survey(edit tx: Tx, truck: Truck, new: NewSurvey) -> Survey {
+  // The database's rule goes by this clock too, so the two agree even at midnight.
+  today = time.date(row.required(tx.one<Moment>("select now()")))
+  surveyed_on = error.check_field(
+    "surveyed_on",
+    if time.days_between(today, new.surveyed_on) <= 1 { some(new.surveyed_on) } else { none },
+    "can't be later than tomorrow, by UTC",
+  )
+
   route_id = error.found(
     tx.one<Int>("select id from {access.routes_for_truck(truck)} where id = {new.route_id}")
   )
   row.required(tx.execute_one<Survey>("""
     insert into {access.own_surveys(truck)} (route_id, truck_id, surveyed_on, start_m, end_m, status)
-    values ({route_id}, {truck.id}, {new.surveyed_on}, {new.start_m}, {new.start_m}, 'uploading')
+    values ({route_id}, {truck.id}, {surveyed_on}, {new.start_m}, {new.start_m}, 'uploading')
     returning *
     """))
 }
