@@ -179,6 +179,17 @@ A `min_difference` helps with all three, but:
 Sections that meet at a break may be alike. A new break can move the cuts anywhere in the stretch that
 it divides, and a section does run across one that's nearer than the minimum to an end of the survey.
 
+**A short spike can give a misleading section,** with or without a `min_difference`. The readings can't
+say whether one is real. With a minimum of 500 m:
+- A patch that's just under the minimum vanishes. In 100 km at 2, 490 m at 12 that begins at 50,000 m
+  ends up in a 50 km section with a mean of 2.098.
+- One false reading can hide a real step. In 5 km at 1.5 and then 5 km at 5, a reading of 9,999 at
+  2,000 m gives 2,000–10,000 a mean of 16.184.
+
+The sign is a large standard deviation, which is 0.985 and 353.171 in those two. To find the place, ask
+for shorter and shorter parts of the section, and follow the larger `inside_mean`. A part may be shorter
+than the minimum, so in the second, `from_m=2000&to_m=2010` has an `inside_mean` of 9,999.
+
 There's no limit on what a truck stores, and nothing is deleted, not even an upload that's
 abandoned. If a faulty truck or a stolen key is filling the disk, the remedy is to revoke its key.
 

@@ -149,6 +149,28 @@ test "the last 300 m of a long section have figures of their own" {
   })
 }
 
+// These two are the examples in README.md's limits.
+test "a short part finds a patch that has vanished into a long section" {
+  with_server(() => {
+    readings = List.filled(5_000, 2) + List.filled(49, 12) + List.filled(4_951, 2)
+    (boss, _) = set_up_survey(json.encode(readings))
+    _ = scene.sections_after(boss, `{"min_section_m":500}`, 1)
+    expect shown_inside(boss, "from_m=50000&to_m=50490")
+      == ["50000-100000 (2.098, 0.985) [490, 12.000, 0.000]"]
+  })
+}
+
+test "a short part finds a false reading that hides a step" {
+  with_server(() => {
+    var readings = List.filled(500, 1.5) + List.filled(500, 5.0)
+    readings[200] = 9_999.0
+    (boss, _) = set_up_survey(json.encode(readings))
+    _ = scene.sections_after(boss, `{"min_section_m":500}`, 1)
+    expect shown_inside(boss, "from_m=2000&to_m=2010")
+      == ["2000-10000 (16.184, 353.171) [10, 9999.000, 0.000]"]
+  })
+}
+
 test "a row that's too short to trim says how much of it is in the part" {
   with_server(() => {
     (boss, _) = set_up_survey()
