@@ -223,8 +223,9 @@ that just the right neighbors are joined. No proof rules out joining too many.
   two neighbors' means nearer than `min_difference`, unless they meet at a break.
 - It's left whole only if trimming it, or the row beside it, would do one of those.
 
-Which surveyed road lies between `from_m` and `to_m` is proved too. That a part's rows cover that road,
-and that they're trimmed at just those two places, is only tested.
+Which surveyed road lies between `from_m` and `to_m` is proved too. So is which of each section's road
+is in there, and that those pieces add up to all of it. It's only tested that a part has a row for each
+piece, that rows are trimmed to just those pieces, and that the three inside figures are theirs.
 
 **Also proved:**
 - A comparison's row covers just the part of its section for which both surveys' readings were
@@ -249,6 +250,7 @@ below.
 - to change or delete a reading, or to add one to a completed survey
 - to complete a survey that doesn't have exactly one reading for each ten metres
 - to delete, shorten or reopen a survey, or to change its route, truck, date or start
+- to begin a survey that's dated later than tomorrow
 - to delete an admin, unless one who was added later stays.
 
 It doesn't check that a saved section's cuts, mean and spread agree with the readings. Whoever may
@@ -262,6 +264,7 @@ alter the tables can turn these checks off.
   sizes. Pages that are read as the settings change. The sheet.
 - That a part's rows have each of its ten metres once, and the figures of their own readings, and that the
   list and the sheet agree, against a slow model, for drawn surveys, settings, ends and page sizes.
+  That its `inside_m` add up to its road, and that no reading outside it counts in the other two.
   That asking for parts leaves the whole list as it was.
 - Uploads, against a model, and that every completed survey gets its sections, through retries, races
   and crashes. That an `Idempotency-Key` begins one survey, even if its truck gets a new key.
@@ -269,6 +272,9 @@ alter the tables can turn these checks off.
   hold up another truck.
 - Who may do what, and that nothing is saved once a key has been revoked or replaced, even by a
   request that was on its way.
+- That a restore ends every key, against a model and through faults, and that a restart or an upgrade
+  ends none. test/restore.py takes a real backup and restores it.
+- That a date after tomorrow gets 400, and an earlier one is accepted, at drawn times.
 - Which admin may remove which, against a model, from a new database and from an older one. That
   nothing a removed admin asked for is saved afterward, for each kind of write. test/handover.py
   races two copies of the built program.
@@ -277,3 +283,4 @@ alter the tables can turn these checks off.
   aren't logged or saved as they are.
 - The largest survey, which test/largest.py runs through the built program while another truck is
   uploading, and with the most cuts, joins and breaks. Its largest parts, as a list and as a sheet.
+  That no read of it goes past its CPU limit.
