@@ -6,6 +6,20 @@ import ./scene { await_sections, read_pages, set_up, try_set_minimum, upload, wi
 
 with scenarios, Keys, KeyChecks = FakeKeys.with_keys([("DATABASE_URL", "".bytes)])
 
+test "the change is the difference of the two rounded means" {
+  with_server(() => {
+    (boss, truck) = set_up()
+    for readings in ["[1, 1.001, 1.001]", "[1, 1, 1.001]"] {
+      _ = await_sections(boss, upload(truck, readings))
+    }
+
+    expect boss.get("/surveys/1/comparison/2").json_at("items")
+      == `[{"start_m":0,"end_m":30,"mean":1.001,"baseline_mean":1.000,"change":0.001}]`
+    expect boss.get("/surveys/2/comparison/1").json_at("items")
+      == `[{"start_m":0,"end_m":30,"mean":1.000,"baseline_mean":1.001,"change":-0.001}]`
+  })
+}
+
 // What a truck measured.
 data Run { start_m: Int, readings: List<Roughness> }
 

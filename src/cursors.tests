@@ -153,3 +153,14 @@ test "what's missing or isn't ready says so, whichever next it's sent" {
     expect boss.get("/surveys/1/comparison/{apart}?after={next}").status() == 400
   })
 }
+
+test "a page has 1 to 1,000 sections, or 1 to 100 routes" {
+  with_server(() => {
+    (boss, truck) = scene.set_up()
+    _ = scene.await_sections(boss, upload(truck, "[1, 1, 5, 5]"))
+    for (path, most) in [("/surveys/1/sections", 1_000), ("/routes", 100)] {
+      expect boss.get("{path}?limit={most}").status() == 200
+      for limit in [0, most + 1] { expect boss.get("{path}?limit={limit}").status() == 400 }
+    }
+  })
+}

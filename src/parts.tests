@@ -303,6 +303,21 @@ test "a next from a part works only on the same road, and under the same setting
   })
 }
 
+test "the whole list and a part that has all of it share a next, and each keeps its own fields" {
+  with_server(() => {
+    (boss, _) = set_up_survey()
+    path = "/surveys/1/sections"
+    from_whole = boss.get("{path}?limit=1").text_at("next")
+    expect boss.get("{path}?from_m=0&limit=1&after={from_whole}").json_at("items")
+      == `[{"start_m":40,"end_m":80,"mean":6.000,"std_dev":0.707,`
+        + `"inside_m":40,"inside_mean":6.000,"inside_std_dev":0.707}]`
+
+    from_part = boss.get("{path}?from_m=0&limit=2").text_at("next")
+    expect boss.get("{path}?after={from_part}").json_at("items")
+      == `[{"start_m":80,"end_m":120,"mean":1.750,"std_dev":0.433}]`
+  })
+}
+
 // A survey with its route's settings and its saved sections.
 data Road { start_m: Int, readings: List<Roughness>, settings: Settings, saved: List<Section> }
 

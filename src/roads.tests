@@ -8,6 +8,15 @@ import ./scene {
 
 with scenarios, Keys, KeyChecks = FakeKeys.with_keys([("DATABASE_URL", "".bytes)])
 
+test "a route's name has 1 to 200 characters, however many bytes they take" {
+  with_server(() => {
+    boss = scene.admin()
+    for (count, status) in [(0, 400), (200, 201), (201, 400)] {
+      expect scene.try_add_route(boss, "é".repeat(count), 20).status() == status
+    }
+  })
+}
+
 test "a route lists its own surveys, the latest first" {
   with_server(() => {
     (boss, truck) = set_up()
@@ -21,6 +30,18 @@ test "a route lists its own surveys, the latest first" {
     expect boss.get("/routes").int_at("items.size") == 2
     expect boss.get("/routes/{other}").int_at("min_section_m") == 50
     expect boss.get("/routes/9/surveys").status() == 404
+  })
+}
+
+test "of a route's surveys that have one date, the last to begin is listed first, across pages" {
+  with_server(() => {
+    (boss, truck) = set_up()
+    for day in ["2026-06-01", "2025-06-01", "2026-06-01", "2026-06-01"] {
+      _ = try_begin(truck, 1, day: day)
+    }
+
+    listed = scene.read_pages<Survey>(boss, "/routes/1/surveys", 1)
+    expect listed.map(survey => survey.id) == [4, 3, 1, 2]
   })
 }
 

@@ -157,6 +157,18 @@ test "a bad setting gets 400, breaks that are too close get 409, and neither cha
   })
 }
 
+test "breaks_too_close comes after a 400 or a 404, and before name_taken" {
+  with_server(() => {
+    (boss, _) = set_up()
+    crowded = boss.post("/routes", `{"name":"A1","min_section_m":20,"breaks_m":[50,40]}`)
+    expect is_too_close(crowded, "40 m and 50 m")
+    roomy = boss.post("/routes", `{"name":"A1","min_section_m":20,"breaks_m":[60,40]}`)
+    expect roomy.status() == 409 and roomy.text_at("code") == "name_taken"
+    expect boss.patch("/routes/9", `{"breaks_m":[50,40]}`).status() == 404
+    expect boss.patch("/routes/1", `{"breaks_m":[50,40,45]}`).status() == 400
+  })
+}
+
 test "engineers who change different settings at once, as a survey completes, all get their way" {
   set_time_limit(5m)
   with_server(() => {

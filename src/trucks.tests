@@ -5,6 +5,16 @@ import ./scene { try_new_key, with_key, with_server }
 
 with scenarios, Keys, KeyChecks = FakeKeys.with_keys([("DATABASE_URL", "".bytes)])
 
+test "a truck's name has 1 to 200 characters, however many bytes they take" {
+  with_server(() => {
+    boss = scene.admin()
+    for (count, status) in [(0, 400), (200, 201), (201, 400)] {
+      body = json.object().put("name", "é".repeat(count)).finish()
+      expect boss.post("/trucks", body).status() == status
+    }
+  })
+}
+
 test "only an admin who gives their password gets a truck a key" {
   with_server(() => {
     (boss, ann) = (scene.admin(), scene.add_engineer("ann"))
@@ -31,6 +41,15 @@ test "a key that's replaced or revoked stops working, and other trucks' go on" {
     expect boss.delete("/trucks/1/key").status() == 204
     expect renewed.get("/whoami").status() == 401
     expect south.get("/whoami").int_at("truck_id") == 2
+  })
+}
+
+test "revoking is safe to repeat, and needs a truck but no key" {
+  with_server(() => {
+    boss = scene.admin()
+    _ = boss.post("/trucks", `{"name":"north"}`)
+    for _ in 0..2 { expect boss.delete("/trucks/1/key").status() == 204 }
+    expect boss.delete("/trucks/9/key").status() == 404
   })
 }
 

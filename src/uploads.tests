@@ -118,6 +118,19 @@ test "a refusal doesn't use up an idempotency key" {
   })
 }
 
+test "under a key that has begun a survey, a late date gets 409, and a default may be spelled out" {
+  with_server(() => {
+    (_, north) = set_up()
+    truck = retrying(north, "run 1")
+    first = truck.post("/uploads", `{"route_id":1,"surveyed_on":"2026-06-01"}`)
+    late = truck.post("/uploads", `{"route_id":1,"surveyed_on":"9999-12-31"}`)
+    expect late.status() == 409 and late.text_at("code") == "key_reused"
+
+    again = try_begin(truck, 1, start_m: 0, day: "2026-06-01")
+    expect again.status() == 201 and again.body == first.body
+  })
+}
+
 // Sets the clocks of the server and its database. Call it before anyone logs in.
 fn set_clock(to: Moment) { move_clock(to - Clock.now()) }
 
