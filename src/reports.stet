@@ -6,21 +6,18 @@ import json
 import sql
 import server/db { Page, Tx }
 import server/http
-import server/owned
-import server/row
 import server/sheets
 import server/verbs { Verbs }
 import ./access { Engineer }
 import ./comparison { Change, SharedRoad }
 import ./cursors
+import ./lookups { Paging, Sectioned }
 import ./parts { Bounds, Part, PartRow, Trim }
-import ./route_settings { Settings }
 import ./sections { Section }
 import ./surveys { Survey }
-import ./units { Revision, Roughness }
 
 pub fn add_routes(edit router: http.Router<Text>) {
-  router.query("GET /surveys/:id", find_survey)
+  router.query("GET /surveys/:id", lookups.find_survey)
 
   // Each of these may go through all of a survey's sections or readings. The widest sheet takes
   // about 0.1 s, or 0.3 s in a development build, and a busy machine can be several times slower.
@@ -31,21 +28,6 @@ pub fn add_routes(edit router: http.Router<Text>) {
   })
 }
 
-type Paging = owned.Wanted<1_000>
-
-fn find_survey(engineer: Engineer, edit tx: Tx, id: Int) -> Survey {
-  error.found(tx.find<Survey>(access.surveys(engineer), id))
-}
-
-fn find_sectioned(engineer: Engineer, edit tx: Tx, id: Int) -> Survey {
-  survey = find_survey(engineer, edit tx, id)
-  if survey.status != :sectioned {
-    fail error.conflict("The survey's sections aren't ready.", code: "not_sectioned")
-  }
-
-  survey
-}
-
 fn list_sections(
   engineer: Engineer,
   edit tx: Tx,
@@ -53,17 +35,18 @@ fn list_sections(
   bounds: Bounds,
   paging: Paging,
 ) -> http.Response {
-  survey = find_sectioned(engineer, edit tx, id)
+  sectioned = lookups.find_sectioned(engineer, edit tx, id)
+  survey = sectioned.survey
   part = bounds.part_of(survey)
   page = if part.is_all_of(survey) {
-    page_of_sections(engineer, edit tx, :sections(id), survey, access.sections(engineer), paging)
+    lookups.page_of_sections(edit tx, sectioned, access.sections(engineer), :sections(id), paging)
   } else {
     listing = cursors.Listing.part(id, part.from_m, part.to_m)
-    page_of_sections(engineer, edit tx, listing, survey, sections_in(engineer, part), paging)
+    lookups.page_of_sections(edit tx, sectioned, sections_in(engineer, part), listing, paging)
   }
 
   if not bounds.asks_for_part() { return http.json(200, json.encode(page)) }
-  items = page.items.map(section => part_row(engineer, edit tx, survey, part, section))
+  items = page.items.map(section => part_row(engineer, edit tx, sectioned, part, section))
   http.json(200, json.encode(Page { items, next: page.next }))
 }
 
@@ -77,15 +60,13 @@ fn sections_in(engineer: Engineer, part: Part) -> sql.Rows<access.Sections> {
 fn part_row(
   engineer: Engineer,
   edit tx: Tx,
-  survey: Survey,
+  sectioned: Sectioned,
   part: Part,
   section: Section,
 ) -> PartRow {
   if part.holds(section) { return PartRow.of(section, inside: section) }
 
-  settings = row.required(
-    tx.one<Settings>("select * from {access.routes(engineer)} where id = {survey.route_id}")
-  )
+  survey = sectioned.survey
 
   // It runs past an end of the part, so at most one of its neighbors is in there.
   neighbor = tx.one<Section>("""
@@ -94,30 +75,14 @@ fn part_row(
     """)
   own = trim(engineer, edit tx, survey.id, part, section)
   next = neighbor.map(other => trim(engineer, edit tx, survey.id, part, other))
-  PartRow.of(own.row(next, survey, settings), inside: own.left)
+  PartRow.of(own.row(next, survey, sectioned.settings), inside: own.left)
 }
 
 fn trim(engineer: Engineer, edit tx: Tx, id: Int, part: Part, section: Section) -> Trim {
   if part.holds(section) { return Trim { whole: section, left: section } }
 
   Part { from_m, to_m } = part.overlap(section)
-  Trim.of(section, from_m, readings_between(engineer, edit tx, id, from_m, to_m))
-}
-
-// Returns a page of those of the rows that are the survey's.
-fn page_of_sections(
-  engineer: Engineer,
-  edit tx: Tx,
-  listing: cursors.Listing,
-  survey: Survey,
-  rows: sql.Rows<access.Sections>,
-  paging: Paging,
-) -> Page<Section> {
-  revision = row.required(
-    tx.one<Revision>("select revision from {access.routes(engineer)} where id = {survey.route_id}")
-  )
-  own = rows.where("survey_id = {survey.id}")
-  cursors.page(listing, revision, paging, wanted => tx.page<Section>(own, "start_m", wanted))
+  Trim.of(section, from_m, lookups.load_readings(engineer, edit tx, id, from_m, to_m))
 }
 
 // A long sheet takes a while to write, so that's done off the core, with no connection held.
@@ -127,19 +92,16 @@ fn download_sections(
   id: Int,
   bounds: Bounds,
 ) -> http.Response {
-  (survey, route_name, rows) = db.snapshot(tx => {
-    found = find_sectioned(engineer, edit tx, id)
-    name = tx.one<Text>("select name from {access.routes(engineer)} where id = {found.route_id}")
-    part = bounds.part_of(found)
-    saved = tx.all<Section>(
-      "select * from {sections_in(engineer, part)} where survey_id = {id} order by start_m"
-    )
+  (sectioned, rows) = db.snapshot(tx => {
+    found = lookups.find_sectioned(engineer, edit tx, id)
+    part = bounds.part_of(found.survey)
+    saved = lookups.all_sections(edit tx, found, sections_in(engineer, part))
     shown = saved.map(section => part_row(engineer, edit tx, found, part, section))
-    (found, row.required(name), shown)
+    (found, shown)
   })
 
-  sheet = request.compute(() => sheet_of(survey, rows, bounds.asks_for_part()))
-  sheets.download("{route_name} {survey.surveyed_on} sections.csv", sheet)
+  sheet = request.compute(() => sheet_of(sectioned.survey, rows, bounds.asks_for_part()))
+  sheets.download("{sectioned.route_name} {sectioned.survey.surveyed_on} sections.csv", sheet)
 }
 
 // Each row has its route and date, so that several sheets can be pasted into one plan.
@@ -180,8 +142,9 @@ fn compare(
   baseline_id: Int,
   paging: Paging,
 ) -> Page<Change> {
-  survey = find_sectioned(engineer, edit tx, id)
-  baseline = find_survey(engineer, edit tx, baseline_id)
+  sectioned = lookups.find_sectioned(engineer, edit tx, id)
+  survey = sectioned.survey
+  baseline = lookups.find_survey(engineer, edit tx, baseline_id)
   if baseline.route_id != survey.route_id {
     fail error.conflict("The surveys are of different routes.", code: "different_routes")
   }
@@ -193,29 +156,16 @@ fn compare(
   overlapping =
     access.sections(engineer).where("end_m > {baseline.start_m} and start_m < {baseline.end_m}")
   page =
-    page_of_sections(engineer, edit tx, :comparison(id, baseline_id), survey, overlapping, paging)
+    lookups.page_of_sections(edit tx, sectioned, overlapping, :comparison(id, baseline_id), paging)
   if page.items.is_empty() { return Page { items: [], next: none } }
 
   start_m = max(page.items[0].start_m, baseline.start_m)
   end_m = min(page.items[page.items.size - 1].end_m, baseline.end_m)
   road = SharedRoad {
     start_m,
-    readings: readings_between(engineer, edit tx, id, start_m, end_m),
-    baseline: readings_between(engineer, edit tx, baseline_id, start_m, end_m),
+    readings: lookups.load_readings(engineer, edit tx, id, start_m, end_m),
+    baseline: lookups.load_readings(engineer, edit tx, baseline_id, start_m, end_m),
   }
 
   Page { items: page.items.map(section => road.compare(section)), next: page.next }
-}
-
-fn readings_between(
-  engineer: Engineer,
-  edit tx: Tx,
-  id: Int,
-  start_m: Int,
-  end_m: Int,
-) -> List<Roughness> {
-  tx.all<Roughness>("""
-    select roughness from {access.readings(engineer)}
-    where survey_id = {id} and at_m >= {start_m} and at_m < {end_m} order by at_m
-    """)
 }
