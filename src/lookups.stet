@@ -37,6 +37,17 @@ pub fn find_sectioned(engineer: Engineer, edit tx: Tx, id: Int) -> Sectioned {
 
 pub type Paging = owned.Wanted<1_000>
 
+// Returns a page of the list that has all of the survey's sections.
+pub fn page_of_whole(
+  engineer: Engineer,
+  edit tx: Tx,
+  sectioned: Sectioned,
+  paging: Paging,
+) -> Page<Section> {
+  listing = Listing.sections(sectioned.survey.id)
+  page_of_sections(edit tx, sectioned, access.sections(engineer), listing, paging)
+}
+
 // Returns a page of those of the rows that are the survey's, in road order.
 pub fn page_of_sections(
   edit tx: Tx,

@@ -13,6 +13,7 @@ pub data Bounds { from_m: Bound?, to_m: Bound? }
 
 pub Bounds is http.Query { null_is_none = false }
 
+// This goes by the request and not by the road, so a client knows which fields its rows will have.
 pub fn Bounds.asks_for_part(self) -> Bool { @from_m is not none or @to_m is not none }
 
 // The surveyed road from from_m up to to_m. There's none unless from_m is the lesser.

@@ -3,7 +3,6 @@
 import csv
 import error
 import json
-import sql
 import server/db { Page, Tx }
 import server/http
 import server/sheets
@@ -12,9 +11,10 @@ import ./access { Engineer }
 import ./comparison { Change, SharedRoad }
 import ./cursors
 import ./lookups { Paging, Sectioned }
-import ./parts { Bounds, Part, PartRow, Trim }
+import ./part_rows
+import ./parts { Bounds }
+import ./sheet
 import ./sections { Section }
-import ./surveys { Survey }
 
 pub fn add_routes(edit router: http.Router<Text>) {
   router.query("GET /surveys/:id", lookups.find_survey)
@@ -36,53 +36,13 @@ fn list_sections(
   paging: Paging,
 ) -> http.Response {
   sectioned = lookups.find_sectioned(engineer, edit tx, id)
-  survey = sectioned.survey
-  part = bounds.part_of(survey)
-  page = if part.is_all_of(survey) {
-    lookups.page_of_sections(edit tx, sectioned, access.sections(engineer), :sections(id), paging)
+  body = if bounds.asks_for_part() {
+    json.encode(part_rows.page(engineer, edit tx, sectioned, bounds, paging))
   } else {
-    listing = cursors.Listing.part(id, part.from_m, part.to_m)
-    lookups.page_of_sections(edit tx, sectioned, sections_in(engineer, part), listing, paging)
+    json.encode(lookups.page_of_whole(engineer, edit tx, sectioned, paging))
   }
 
-  if not bounds.asks_for_part() { return http.json(200, json.encode(page)) }
-  items = page.items.map(section => part_row(engineer, edit tx, sectioned, part, section))
-  http.json(200, json.encode(Page { items, next: page.next }))
-}
-
-// Leaves out a section that only touches the part. With a condition for each end, Postgres expects
-// so few rows of a new survey that it sorts them all for each page.
-fn sections_in(engineer: Engineer, part: Part) -> sql.Rows<access.Sections> {
-  access.sections(engineer).where("greatest(start_m, {part.from_m}) < least(end_m, {part.to_m})")
-}
-
-// It reads the section's neighbor itself, so a row is the same on any page and in the sheet.
-fn part_row(
-  engineer: Engineer,
-  edit tx: Tx,
-  sectioned: Sectioned,
-  part: Part,
-  section: Section,
-) -> PartRow {
-  if part.holds(section) { return PartRow.of(section, inside: section) }
-
-  survey = sectioned.survey
-
-  // It runs past an end of the part, so at most one of its neighbors is in there.
-  neighbor = tx.one<Section>("""
-    select * from {sections_in(engineer, part)}
-    where survey_id = {survey.id} and (start_m = {section.end_m} or end_m = {section.start_m})
-    """)
-  own = trim(engineer, edit tx, survey.id, part, section)
-  next = neighbor.map(other => trim(engineer, edit tx, survey.id, part, other))
-  PartRow.of(own.row(next, survey, sectioned.settings), inside: own.left)
-}
-
-fn trim(engineer: Engineer, edit tx: Tx, id: Int, part: Part, section: Section) -> Trim {
-  if part.holds(section) { return Trim { whole: section, left: section } }
-
-  Part { from_m, to_m } = part.overlap(section)
-  Trim.of(section, from_m, lookups.load_readings(engineer, edit tx, id, from_m, to_m))
+  http.json(200, body)
 }
 
 // A long sheet takes a while to write, so that's done off the core, with no connection held.
@@ -94,44 +54,17 @@ fn download_sections(
 ) -> http.Response {
   (sectioned, rows) = db.snapshot(tx => {
     found = lookups.find_sectioned(engineer, edit tx, id)
-    part = bounds.part_of(found.survey)
-    saved = lookups.all_sections(edit tx, found, sections_in(engineer, part))
-    shown = saved.map(section => part_row(engineer, edit tx, found, part, section))
+    shown: sheet.Rows = if bounds.asks_for_part() {
+      :part(part_rows.all(engineer, edit tx, found, bounds))
+    } else {
+      :whole(lookups.all_sections(edit tx, found, access.sections(engineer)))
+    }
+
     (found, shown)
   })
 
-  sheet = request.compute(() => sheet_of(sectioned.survey, rows, bounds.asks_for_part()))
-  sheets.download("{sectioned.route_name} {sectioned.survey.surveyed_on} sections.csv", sheet)
-}
-
-// Each row has its route and date, so that several sheets can be pasted into one plan.
-fn sheet_of(survey: Survey, rows: [PartRow], is_part: Bool) -> csv.Writer {
-  var sheet = csv.Writer.for_people(',')
-  var columns: List<Text> = [
-    "route_id", "surveyed_on", "start_m", "end_m", "length_m", "mean", "std_dev",
-  ]
-  if is_part { columns += ["inside_m", "inside_mean", "inside_std_dev"] }
-  sheet.write_row(columns)
-
-  for shown in rows {
-    section = shown.section.value
-    var cells: List<Text> = [
-      "{survey.route_id}",
-      "{survey.surveyed_on}",
-      "{section.start_m}",
-      "{section.end_m}",
-      "{section.end_m - section.start_m}",
-      "{section.mean}",
-      "{section.std_dev}",
-    ]
-    if is_part {
-      cells += ["{shown.inside_m}", "{shown.inside_mean}", "{shown.inside_std_dev}"]
-    }
-
-    sheet.write_row(cells)
-  }
-
-  sheet
+  written = request.compute(() => sheet.lay_out(sectioned.survey, rows))
+  sheets.download("{sectioned.route_name} {sectioned.survey.surveyed_on} sections.csv", written)
 }
 
 // Goes by the first survey's sections, and leaves out road that only one of the two covers.
