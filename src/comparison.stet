@@ -1,12 +1,51 @@
 // Compares two surveys of one route. Their sections seldom line up, so both are measured over the
 // same stretches of road.
+import error
 import json { Json }
+import server/db { Page, Tx }
+import ./access { Engineer }
+import ./lookups { Paging }
 import ./sections { Section, is_mean, readings_between }
 import ./units { Measure, Roughness, max_readings, spacing_m }
 
 // A change above zero means that the road is rougher than it was in the baseline.
 pub data Change { start_m: Int, end_m: Int, mean: Measure, baseline_mean: Measure, change: Measure }
 pub Change is Json
+
+// Goes by the first survey's sections, and leaves out road that only one of the two covers.
+pub fn list_changes(
+  engineer: Engineer,
+  edit tx: Tx,
+  id: Int,
+  baseline_id: Int,
+  paging: Paging,
+) -> Page<Change> {
+  sectioned = lookups.find_sectioned(engineer, edit tx, id)
+  baseline = lookups.find_survey(engineer, edit tx, baseline_id)
+  if baseline.route_id != sectioned.survey.route_id {
+    fail error.conflict("The surveys are of different routes.", code: "different_routes")
+  }
+
+  if baseline.status == :uploading {
+    fail error.conflict("The baseline is still being uploaded.", code: "not_complete")
+  }
+
+  overlapping =
+    access.sections(engineer).where("end_m > {baseline.start_m} and start_m < {baseline.end_m}")
+  page =
+    lookups.page_of_sections(edit tx, sectioned, overlapping, :comparison(id, baseline_id), paging)
+  if page.items.is_empty() { return Page { items: [], next: none } }
+
+  start_m = max(page.items[0].start_m, baseline.start_m)
+  end_m = min(page.items[page.items.size - 1].end_m, baseline.end_m)
+  road = SharedRoad {
+    start_m,
+    readings: lookups.load_readings(engineer, edit tx, id, start_m, end_m),
+    baseline: lookups.load_readings(engineer, edit tx, baseline_id, start_m, end_m),
+  }
+
+  Page { items: page.items.map(section => road.compare(section)), next: page.next }
+}
 
 // The readings that two surveys took of the same road, from start_m on.
 pub data SharedRoad { start_m: Int, readings: List<Roughness>, baseline: List<Roughness> }

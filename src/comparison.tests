@@ -2,9 +2,49 @@ import json
 import keys { FakeKeys }
 import server/scenarios { TestClient }
 import ./route_settings { Settings }
-import ./scene { await_sections, read_pages, set_up, try_set_minimum, upload, with_server }
+import ./scene {
+  await_sections, read_pages, set_up, try_begin, try_set_minimum, upload, with_server,
+}
 
 with scenarios, Keys, KeyChecks = FakeKeys.with_keys([("DATABASE_URL", "".bytes)])
+
+test "two years are compared over the road that both cover, whatever their own sections" {
+  with_server(() => {
+    (boss, truck) = set_up()
+    earlier = upload(truck, "[3, 2, 2, 2, 3, 8]", start_m: 10, day: "2025-06-01")
+    later = upload(truck, "[1, 2, 6, 6, 6, 1, 2, 3]", day: "2026-06-01")
+    expect scene.spans(boss, later) == "0-20 20-50 50-80"
+
+    path = "/surveys/{later}/comparison/{earlier}"
+    rows = [
+      `{"start_m":10,"end_m":20,"mean":2.000,"baseline_mean":3.000,"change":-1.000}`,
+      `{"start_m":20,"end_m":50,"mean":6.000,"baseline_mean":2.000,"change":4.000}`,
+      `{"start_m":50,"end_m":70,"mean":1.500,"baseline_mean":5.500,"change":-4.000}`,
+    ]
+    expect boss.get(path).json_at("items") == "[{rows.join(",")}]"
+    next = boss.get("{path}?limit=2").text_at("next")
+    expect boss.get("{path}?after={next}").json_at("items") == "[{rows[2]}]"
+  })
+}
+
+test "a comparison takes two completed surveys of one route, and is empty if they only touch" {
+  with_server(() => {
+    (boss, truck) = set_up()
+    id = upload(truck, "[1, 2]", start_m: 20)
+    _ = await_sections(boss, id)
+    for start_m in [0, 40] {
+      neighbor = upload(truck, "[1, 2]", start_m: start_m)
+      expect boss.get("/surveys/{id}/comparison/{neighbor}").int_at("items.size") == 0
+    }
+
+    elsewhere = upload(truck, "[1, 2]", scene.try_add_route(boss, "A2", 20).int_at("id"))
+    unfinished = try_begin(truck, 1).int_at("id")
+    expect boss.get("/surveys/{id}/comparison/{elsewhere}").contains("different_routes")
+    expect boss.get("/surveys/{id}/comparison/{unfinished}").contains("not_complete")
+    expect boss.get("/surveys/{unfinished}/comparison/{id}").contains("not_sectioned")
+    expect boss.get("/surveys/{id}/comparison/99").status() == 404
+  })
+}
 
 test "the change is the difference of the two rounded means" {
   with_server(() => {

@@ -1,20 +1,16 @@
 // What engineers read: a survey, its sections as JSON or as a sheet, and how it differs from
 // another.
-import csv
-import error
 import json
-import server/db { Page, Tx }
+import server/db { Tx }
 import server/http
 import server/sheets
 import server/verbs { Verbs }
 import ./access { Engineer }
-import ./comparison { Change, SharedRoad }
-import ./cursors
-import ./lookups { Paging, Sectioned }
+import ./comparison
+import ./lookups { Paging }
 import ./part_rows
 import ./parts { Bounds }
 import ./sheet
-import ./sections { Section }
 
 pub fn add_routes(edit router: http.Router<Text>) {
   router.query("GET /surveys/:id", lookups.find_survey)
@@ -24,7 +20,7 @@ pub fn add_routes(edit router: http.Router<Text>) {
   router.with(http.Options { cpu: 5s }, group => {
     group.query("GET /surveys/:id/sections", list_sections)
     group.read("GET /surveys/:id/sections.csv", download_sections)
-    group.query("GET /surveys/:id/comparison/:baseline_id", compare)
+    group.query("GET /surveys/:id/comparison/:baseline_id", comparison.list_changes)
   })
 }
 
@@ -65,40 +61,4 @@ fn download_sections(
 
   written = request.compute(() => sheet.lay_out(sectioned.survey, rows))
   sheets.download("{sectioned.route_name} {sectioned.survey.surveyed_on} sections.csv", written)
-}
-
-// Goes by the first survey's sections, and leaves out road that only one of the two covers.
-fn compare(
-  engineer: Engineer,
-  edit tx: Tx,
-  id: Int,
-  baseline_id: Int,
-  paging: Paging,
-) -> Page<Change> {
-  sectioned = lookups.find_sectioned(engineer, edit tx, id)
-  survey = sectioned.survey
-  baseline = lookups.find_survey(engineer, edit tx, baseline_id)
-  if baseline.route_id != survey.route_id {
-    fail error.conflict("The surveys are of different routes.", code: "different_routes")
-  }
-
-  if baseline.status == :uploading {
-    fail error.conflict("The baseline is still being uploaded.", code: "not_complete")
-  }
-
-  overlapping =
-    access.sections(engineer).where("end_m > {baseline.start_m} and start_m < {baseline.end_m}")
-  page =
-    lookups.page_of_sections(edit tx, sectioned, overlapping, :comparison(id, baseline_id), paging)
-  if page.items.is_empty() { return Page { items: [], next: none } }
-
-  start_m = max(page.items[0].start_m, baseline.start_m)
-  end_m = min(page.items[page.items.size - 1].end_m, baseline.end_m)
-  road = SharedRoad {
-    start_m,
-    readings: lookups.load_readings(engineer, edit tx, id, start_m, end_m),
-    baseline: lookups.load_readings(engineer, edit tx, baseline_id, start_m, end_m),
-  }
-
-  Page { items: page.items.map(section => road.compare(section)), next: page.next }
 }
