@@ -1,7 +1,8 @@
 // The running sum of how far each reading is from the mean, and the places where it turns.
 //
-// A place is a count of readings from the start of the survey. So place 0 is the start, and place 3
-// lies between readings[2] and readings[3].
+// The readings are those of any piece of road, such as a survey, a stretch or a section, and the
+// mean is that piece's own. A place is a count of readings from its start. So place 0 is the start,
+// and place 3 lies between readings[2] and readings[3].
 import ./units { Roughness, max_readings }
 
 // How far a reading is above the mean, times the count of readings. That makes it a whole number of
@@ -10,7 +11,7 @@ pub spec fn departure(readings: [Roughness], at: Int) -> Int {
   readings.size * readings[at].units - readings.sum(reading => reading.units)
 }
 
-// Each of a survey's readings is at most 10,000,000 thousandths, so no sum is further from zero.
+// Each reading is at most 10,000,000 thousandths, so no sum is further from zero.
 const largest_sum = max_readings * max_readings * 10_000_000
 
 // Returns the cumulative difference at each place, times the count of readings.
@@ -21,7 +22,7 @@ pub fn differences(readings: [Roughness]) -> List<Int> {
 
   claim every sum in result { -largest_sum <= sum <= largest_sum }
 
-  // **Back to zero.** The cumulative differences return exactly to zero at the end of the route.
+  // **Back to zero.** The cumulative differences return exactly to zero at the end of the piece.
   claim result[readings.size] == 0
 
   total = readings.sum(reading => reading.units)

@@ -94,6 +94,8 @@ proof fn label_has_no_dot(listing: Listing) { claim not listing.label().has('.')
 
 type Resumed = from(place: Text) | refused(status: Int)
 
+// The server never calls this. It gives `resume`'s answer, or the status that it fails with, as one
+// value, so that the proof above can say which refusal a cursor gets.
 fn resumed(after: Str, listing: Listing, revision: Revision?) -> Resumed {
   claim if after.cut('.').0 != listing.label() { result is :refused(400) }
   claim if after.cut('.').0 == listing.label()

@@ -2,7 +2,7 @@
 import ./cumulative { is_turn }
 import ./units { Roughness, max_readings }
 
-// Whether these places run from the start of a road to its end, and leave no part too short.
+// Whether these places run from the start of a road to its end, and leave no piece too short.
 pub spec fn is_division(places: [Int], size: Int, shortest: Int) -> Bool {
   places.size >= 2
     and places[0] == 0
@@ -19,8 +19,8 @@ pub proof fn all_are_apart(places: [Int], size: Int, shortest: Int) {
   }
 }
 
-// Cuts the road between each edge and the next as if it were a survey of its own. Returns the edges
-// and those cuts, in order.
+// Cuts the road between each edge and the next about its own mean. Returns the edges and those
+// cuts, in order.
 pub fn subdivide(readings: [Roughness], edges: [Int], shortest: Int) -> List<Int> {
   require 1 <= readings.size <= max_readings and shortest >= 1
   proved require is_division(edges, readings.size, shortest)
@@ -29,7 +29,7 @@ pub fn subdivide(readings: [Roughness], edges: [Int], shortest: Int) -> List<Int
   claim if edges.size == 2 { result == boundaries(readings, shortest) }
   claim never panics
 
-  // **Only at turns, and at every turn that fits,** of each part's own running sum.
+  // **Only at turns, and at every turn that fits,** of each piece's own running sum.
   claim every at in 1..edges.size {
     is_cut_at_turns(readings, edges[at - 1], edges[at], result, shortest)
   }
@@ -76,7 +76,8 @@ spec fn is_cut_at_turns(
     })
 }
 
-// Returns the places where the sections meet, in order, with the survey's start and end.
+// Cuts any piece of road about its own mean. Returns the cuts in order, with that piece's start and
+// end.
 pub fn boundaries(readings: [Roughness], shortest: Int) -> List<Int> uses nothing {
   require 1 <= readings.size <= max_readings and shortest >= 1
   claim result.size >= 2 and result[0] == 0 and result[result.size - 1] == readings.size

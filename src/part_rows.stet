@@ -60,11 +60,11 @@ fn row_for(
     """)
   own = trim(engineer, edit tx, survey.id, part, section)
   next = neighbor.map(other => trim(engineer, edit tx, survey.id, part, other))
-  PartRow.of(own.row(next, survey, sectioned.settings), inside: own.left)
+  PartRow.of(own.shown_section(next, survey, sectioned.settings), inside: own.inside)
 }
 
 fn trim(engineer: Engineer, edit tx: Tx, id: Int, part: Part, section: Section) -> Trim {
-  if part.holds(section) { return Trim { whole: section, left: section } }
+  if part.holds(section) { return Trim { whole: section, inside: section } }
 
   Part { from_m, to_m } = part.overlap(section)
   Trim.of(section, from_m, lookups.load_readings(engineer, edit tx, id, from_m, to_m))

@@ -72,57 +72,57 @@ pub fn PartRow.of(shown: Section, inside: Section) -> PartRow {
   }
 }
 
-// A saved section, and what's left of it inside a part.
-pub data Trim { whole: Section, left: Section }
+// A saved section, and the piece of it that's inside a part.
+pub data Trim { whole: Section, inside: Section }
 
-// The readings are those of the road that's left, which begins at start_m.
+// The readings are those of the road that's inside, which begins at start_m.
 pub fn Trim.of(whole: Section, start_m: Int, readings: [Roughness]) -> Trim {
   require 1 <= readings.size <= max_readings
   claim result.whole == whole
-  claim result.left.start_m == start_m and result.left.end_m == start_m + 10 * readings.size
+  claim result.inside.start_m == start_m and result.inside.end_m == start_m + 10 * readings.size
 
   // **Its own figures.** Road that was trimmed off doesn't count.
-  claim is_mean(result.left.mean, readings) and is_spread(result.left.std_dev, readings)
+  claim is_mean(result.inside.mean, readings) and is_spread(result.inside.std_dev, readings)
 
-  left = Section {
+  inside = Section {
     start_m,
     end_m: start_m + spacing_m * readings.size,
     mean: sections.mean(readings),
     std_dev: sections.std_dev(readings),
   }
 
-  Trim { whole, left }
+  Trim { whole, inside }
 }
 
-// Returns the row for a section at an end of a part, given the part's next section inward. It's
-// what's left, unless that's too short or too like its neighbor to be shown as a section.
-pub fn Trim.row(self, neighbor: Trim?, survey: Survey, settings: Settings) -> Section {
-  claim result == @left or result == @whole
+// Returns what's shown for a section at an end of a part, given the part's next section inward.
+// It's the piece inside, or the whole if that piece is too short or too like its neighbor.
+pub fn Trim.shown_section(self, neighbor: Trim?, survey: Survey, settings: Settings) -> Section {
+  claim result == @inside or result == @whole
 
   // **Still long enough.** Trimming never makes a section too short.
   claim if is_long_enough(@whole, survey, settings) { is_long_enough(result, survey, settings) }
 
   // **Trimmed where it can be.** It's left whole only if trimming the part's ends would break a
   // rule.
-  claim if is_long_enough(@left, survey, settings)
+  claim if is_long_enough(@inside, survey, settings)
       and not (neighbor is some(next)
-        and not (is_long_enough(next.left, survey, settings)
-          and are_distinct(@left, next.left, settings))) {
-    result == @left
+        and not (is_long_enough(next.inside, survey, settings)
+          and are_distinct(@inside, next.inside, settings))) {
+    result == @inside
   }
 
-  own = @long_enough(survey, settings)
-  other = (neighbor else return own).long_enough(survey, settings)
+  own = @inside_unless_short(survey, settings)
+  other = (neighbor else return own).inside_unless_short(survey, settings)
   joint_m = max(own.start_m, other.start_m)
   is_worth_cut = settings.breaks_m.any(break_m => break_m == joint_m)
     or (own.mean - other.mean).abs() >= settings.min_difference
   if is_worth_cut { own } else { @whole }
 }
 
-fn Trim.long_enough(self, survey: Survey, settings: Settings) -> Section {
+fn Trim.inside_unless_short(self, survey: Survey, settings: Settings) -> Section {
   is_too_short =
-    @left.end_m - @left.start_m < settings.min_section_m <= survey.end_m - survey.start_m
-  if is_too_short { @whole } else { @left }
+    @inside.end_m - @inside.start_m < settings.min_section_m <= survey.end_m - survey.start_m
+  if is_too_short { @whole } else { @inside }
 }
 
 spec fn is_long_enough(section: Section, survey: Survey, settings: Settings) -> Bool {
@@ -146,8 +146,8 @@ pub proof fn neighbors_stay_distinct(
 ) {
   require are_distinct(first.whole, second.whole, settings)
   claim are_distinct(
-    first.row(some(second), survey, settings),
-    second.row(some(first), survey, settings),
+    first.shown_section(some(second), survey, settings),
+    second.shown_section(some(first), survey, settings),
     settings,
   )
 }

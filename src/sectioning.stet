@@ -38,16 +38,16 @@ pub fn run() {
   Queue {}.run(:exact, (_: Text, job: jobs.Job<Int>) => work_out(job.value), save, options)
 }
 
-data Rules is Row { revision: Revision, settings: Settings }
+data SettingsAtRevision is Row { revision: Revision, settings: Settings }
 data Outcome { revision: Revision, sections: List<Section> }
 
 fn work_out(survey_id: Int) -> Outcome {
-  (survey, rules, readings) = db.snapshot(tx => {
+  (survey, current, readings) = db.snapshot(tx => {
     found = row.required(tx.find<Survey>(access.surveys_for_job(), survey_id))
     values = tx.all<Roughness>("""
       select roughness from {access.readings_for_job()} where survey_id = {survey_id} order by at_m
       """)
-    (found, rules_for(edit tx, found), values)
+    (found, current_settings(edit tx, found), values)
   })
 
   if survey.start_m + spacing_m * readings.size != survey.end_m {
@@ -55,9 +55,9 @@ fn work_out(survey_id: Int) -> Outcome {
   }
 
   // Joining a large survey's sections takes long enough to hold up the requests on this core.
-  found = cores.compute(() => sections.split(readings, survey.start_m, rules.settings))
+  found = cores.compute(() => sections.split(readings, survey.start_m, current.settings))
   Outcome {
-    revision: rules.revision,
+    revision: current.revision,
     sections: found else fail error.new(503, "The sectioning was stopped."),
   }
 }
@@ -73,7 +73,9 @@ fn save(_: Text, edit tx: Tx, survey_id: Int, outcome: Outcome) {
   if survey.status == :sectioned { return }
 
   // If the settings have changed meanwhile, another job takes this one's place.
-  if rules_for(edit tx, survey).revision != outcome.revision { return add_job(edit tx, survey) }
+  if current_settings(edit tx, survey).revision != outcome.revision {
+    return add_job(edit tx, survey)
+  }
 
   tx.execute("delete from {access.sections_for_job()} where survey_id = {survey_id}")
   _ = tx.insert_all(access.sections_for_job().under_parent(survey_id), outcome.sections)
@@ -83,8 +85,10 @@ fn save(_: Text, edit tx: Tx, survey_id: Int, outcome: Outcome) {
     """)
 }
 
-fn rules_for(edit tx: Tx, survey: Survey) -> Rules {
+fn current_settings(edit tx: Tx, survey: Survey) -> SettingsAtRevision {
   row.required(
-    tx.one<Rules>("select * from {access.routes_for_job()} where id = {survey.route_id}")
+    tx.one<SettingsAtRevision>(
+      "select * from {access.routes_for_job()} where id = {survey.route_id}"
+    )
   )
 }
