@@ -4,8 +4,9 @@ import error
 import json { Json }
 import server/db { Page, Tx }
 import ./access { Engineer }
+import ./figures { is_mean }
 import ./lookups { Paging }
-import ./sections { Section, is_mean, readings_between }
+import ./sections { Section, readings_between }
 import ./units { Measure, Roughness, max_readings, spacing_m }
 
 // A change above zero means that the road is rougher than it was in the baseline.
@@ -78,7 +79,7 @@ pub fn SharedRoad.compare(self, section: Section) -> Change {
   start_m = max(section.start_m, @start_m)
   end_m = min(section.end_m, @start_m + spacing_m * @readings.size)
   (first, last) = ((start_m - @start_m) / spacing_m, (end_m - @start_m) / spacing_m)
-  mean = sections.mean(@readings[first..last])
-  baseline_mean = sections.mean(@baseline[first..last])
+  mean = figures.mean(@readings[first..last])
+  baseline_mean = figures.mean(@baseline[first..last])
   Change { start_m, end_m, mean, baseline_mean, change: mean - baseline_mean }
 }

@@ -2,6 +2,7 @@
 // thousandths.
 import ./chain { Chain }
 import ./cuts { is_division }
+import ./figures { shown_mean }
 import ./units { Roughness, max_readings }
 
 // A cut, and how much the means on its two sides differed when it was queued.
@@ -87,12 +88,6 @@ pub fn join_alike(readings: [Roughness], places: [Int], edges: [Int], least: Int
   }
 
   chain.places()
-}
-
-// The mean that's shown for some readings, in thousandths.
-pub spec fn shown_mean(readings: [Roughness]) -> Int {
-  if readings.size == 0 { return 0 }
-  (2 * readings.sum(reading => reading.units) + readings.size) / (2 * readings.size)
 }
 
 // How much the shown means differ, of the two sections that meet at a place.

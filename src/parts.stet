@@ -2,8 +2,9 @@
 import format { Flat }
 import json { Json }
 import server/http
+import ./figures { is_mean, is_spread }
 import ./route_settings { Settings }
-import ./sections { Section, is_break, is_mean, is_spread }
+import ./sections { Section, is_break }
 import ./surveys { Survey }
 import ./units { Bound, Measure, Roughness, max_readings, spacing_m }
 
@@ -87,8 +88,8 @@ pub fn Trim.of(whole: Section, start_m: Int, readings: [Roughness]) -> Trim {
   inside = Section {
     start_m,
     end_m: start_m + spacing_m * readings.size,
-    mean: sections.mean(readings),
-    std_dev: sections.std_dev(readings),
+    mean: figures.mean(readings),
+    std_dev: figures.std_dev(readings),
   }
 
   Trim { whole, inside }

@@ -18,12 +18,6 @@ test "a minimum that isn't a whole number of readings is still kept" {
     == [40]
 }
 
-expect mean([0.001, 0.002]) == 0.002
-expect mean([0.001, 0.001, 0.002]) == 0.001
-expect std_dev([2, 4, 4, 4, 5, 5, 7, 9]) == 2
-expect std_dev([0, 0.001]) == 0.001
-expect std_dev([9_999.999, 9_999.999, 9_999.999]) == 0
-
 test "each section has the mean and spread of its own readings" (
   first: Roughness,
   rest: List<Roughness>,
