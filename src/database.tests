@@ -8,6 +8,7 @@ import server/test_db
 import ./main as server
 import ./units
 import ./scene { set_up, try_begin, try_send, upload, with_server }
+import ./scene_db
 
 with scenarios, Keys, KeyChecks = FakeKeys.with_keys([("DATABASE_URL", "".bytes)])
 
@@ -29,9 +30,7 @@ fn with_surveys(check: fn()) {
 
 // Runs a statement in a transaction of its own, and returns why the database refused it.
 fn refusal(statement: sql.Statement) -> error.Error? {
-  with db.Pool = db.new_pool(), db.Db = test_db.of_scene() {
-    _ = db.execute(statement) catch e { return e }
-  }
+  scene_db.execute(statement) catch e { return e }
 
   none
 }
@@ -138,28 +137,25 @@ test "sections that are on show can't be changed, deleted or added to" {
 test "a survey isn't put on show while another program is taking one of its sections away" {
   with_surveys(() => {
     expect refusal("insert into section values (2, 100, 120, 1, 0), (2, 120, 140, 5, 0)") is none
-    (_, refused) = tasks.all(
-      () => with db.Pool = db.new_pool(), db.Db = test_db.of_scene() {
-        db.transaction_no_retry(tx => {
-          expect tx.execute_and_count("delete from section where survey_id = 2 and start_m = 120")
-            == 1
-          wait(2s)
-        })
-      },
+    (deleted, refused) = tasks.all(
+      () => scene_db.transact(
+        ["delete from section where survey_id = 2 and start_m = 120"],
+        held: 2s,
+      ),
       () => {
         wait(1s)
-        with db.Pool = db.new_pool(), db.Db = test_db.of_scene() {
-          // At this level, only the trigger's hold on the survey's row keeps the two apart.
-          db.read_committed(tx => {
-            tx.execute("update survey set status = 'sectioned', route_revision = 1 where id = 2")
-          }) catch e {
-            return some(e)
-          }
+
+        // At this level, only the trigger's hold on the survey's row keeps the two apart.
+        scene_db.execute_read_committed(
+          "update survey set status = 'sectioned', route_revision = 1 where id = 2"
+        ) catch e {
+          return some(e)
         }
 
         none
       },
     )
+    expect deleted == [1]
     expect refused is some(e) and e.detail() == "it broke the rule sections_cover_survey"
   })
 }

@@ -3,7 +3,6 @@ import keys { FakeKeys }
 import sql
 import tasks
 import server/account
-import server/db
 import server/scenarios
 import server/test_db
 import ./database
@@ -11,6 +10,7 @@ import ./main as server
 import ./scene {
   admin_password, log_in_admin, start_with, try_log_in, try_remove, with_first_admin,
 }
+import ./scene_db
 
 with scenarios, Keys, KeyChecks = FakeKeys.with_keys([("DATABASE_URL", "".bytes)])
 
@@ -95,9 +95,7 @@ fn with_old_admins(check: fn()) {
         account.hash(admin_password)
       }
 
-      with db.Pool = db.new_pool(), db.Db = test_db.of_scene() {
-        _ = db.execute("update st_member set stamp = {hash}")
-      }
+      scene_db.execute("update st_member set stamp = {hash}")
 
       check()
     },

@@ -6,6 +6,7 @@ import server/scenarios { anonymous, checkpoint, kill, start, wait }
 import server/test_db
 import server/two_worlds
 import ./scene { admin, try_add_route, try_log_in, with_server }
+import ./scene_db
 
 // The test database accepts any client, so its password is empty.
 with scenarios, Keys, KeyChecks = FakeKeys.with_keys([("DATABASE_URL", "".bytes)])
@@ -28,19 +29,16 @@ test "the server starts though it loses its connection as it looks for the admin
   with_server(() => {
     kill()
     since = checkpoint()
-    (_, _) = tasks.all(
-      () => with db.Pool = db.new_pool(), db.Db = test_db.of_scene() {
-        db.transaction_no_retry(tx => {
-          tx.execute("lock table st_member")
-          _ = tx.one<Int>("select 1")
-          wait(2s)
-          expect tx.all<Bool>("select pg_terminate_backend(pid) from pg_locks where not granted")
-            == [true]
-        })
-      },
+    (_, _, _) = tasks.all(
+      () => scene_db.hold("lock table st_member", 2.5s),
       () => {
         wait(100ms)
         start([])
+      },
+      () => {
+        wait(2s)
+        expect test_db.rows("select pg_terminate_backend(pid) from pg_locks where not granted")
+          == [[some("t")]]
       },
     )
     expect since.exit_codes() == []
@@ -78,14 +76,12 @@ fn set_up_truck(name: Str) -> Customer {
 // These ids come before the sequences', which leaves the customers' as they'd be without them.
 fn with_spares(check: fn()) {
   with_server(() => {
-    with db.Pool = db.new_pool(), db.Db = test_db.of_scene() {
-      _ = db.execute("insert into route values (-2, 'spare 1', 20), (-1, 'spare 2', 20)")
-      _ = db.execute("insert into truck values (-2, 'spare 1'), (-1, 'spare 2')")
-      _ = db.execute("""
-        insert into survey
-        select id, -1, -1, '2026-06-01', 0, 0, 'uploading' from generate_series(-2, -1) id
-        """)
-    }
+    scene_db.execute("insert into route values (-2, 'spare 1', 20), (-1, 'spare 2', 20)")
+    scene_db.execute("insert into truck values (-2, 'spare 1'), (-1, 'spare 2')")
+    scene_db.execute("""
+      insert into survey
+      select id, -1, -1, '2026-06-01', 0, 0, 'uploading' from generate_series(-2, -1) id
+      """)
 
     check()
   })

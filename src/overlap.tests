@@ -1,10 +1,10 @@
 // In a scene a statement takes no time, so these tests make a write slow by holding it part-way.
 import keys { FakeKeys }
 import tasks
-import server/db
 import server/scenarios { TestClient, wait }
 import server/test_db
 import ./scene { spans, try_begin, try_complete, try_send, try_set_minimum, upload, with_server }
+import ./scene_db
 
 with scenarios, Keys, KeyChecks = FakeKeys.with_keys([("DATABASE_URL", "".bytes)])
 
@@ -40,32 +40,15 @@ fn Crew.ask_for(self, write: Write) {
 // From now on, each write to one of truck 1's surveys adds a numbered row to the table `tally`. So
 // locking that holds the write, and one that's rolled back leaves a gap in the numbers.
 fn start_tally() {
-  with db.Pool = db.new_pool(), db.Db = test_db.of_scene() {
-    _ = db.execute("create table tally (id bigserial)")
-    _ = db.execute("""
-      create function add_to_tally() returns trigger language plpgsql
-      as 'begin insert into tally default values; return null; end'
-      """)
-    _ = db.execute("""
-      create trigger add_to_tally after insert or update on survey
-      for each row when (new.truck_id = 1) execute function add_to_tally()
-      """)
-  }
-}
-
-fn hold_tally(span: Duration) {
-  with db.Pool = db.new_pool(), db.Db = test_db.of_scene() {
-    db.transaction_no_retry(tx => {
-      tx.execute("lock table tally")
-      _ = tx.one<Int>("select 1")
-      wait(span)
-    })
-  }
-}
-
-fn is_held() -> Bool {
-  not test_db.rows("select 1 from pg_locks where relation = 'tally'::regclass and not granted")
-    .is_empty()
+  scene_db.execute("create table tally (id bigserial)")
+  scene_db.execute("""
+    create function add_to_tally() returns trigger language plpgsql
+    as 'begin insert into tally default values; return null; end'
+    """)
+  scene_db.execute("""
+    create trigger add_to_tally after insert or update on survey
+    for each row when (new.truck_id = 1) execute function add_to_tally()
+    """)
 }
 
 // A write that has to begin again whenever another gets in first may never end, if it's a long one.
@@ -82,16 +65,16 @@ test "a slow write isn't undone by another, holds up no other truck, and leaves 
 
     if slow == :save_sections { north.ask_for(slow) }
     (_, _, _) = tasks.all(
-      () => hold_tally(2.9s),
+      () => scene_db.hold("lock table tally", 2.9s),
       () => {
         wait(100ms)
         if slow != :save_sections { north.ask_for(slow) }
       },
       () => {
         wait(1.2s)
-        expect is_held()
+        expect scene_db.is_held("tally")
         south.ask_for(other)
-        expect is_held() or other == :set_minimum
+        expect scene_db.is_held("tally") or other == :set_minimum
       },
     )
 

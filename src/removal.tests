@@ -2,51 +2,34 @@
 import json
 import keys { FakeKeys }
 import tasks
-import server/db
 import server/scenarios { Reply, TestClient, wait }
 import server/test_db
 import ./scene { log_in_admin, start_with, try_remove, with_first_admin }
+import ./scene_db
 
 with scenarios, Keys, KeyChecks = FakeKeys.with_keys([("DATABASE_URL", "".bytes)])
 
 // From now on a write has to pass a gate, which is a table that the test can lock. Removing an
 // admin doesn't.
 fn add_gate() {
-  with db.Pool = db.new_pool(), db.Db = test_db.of_scene() {
-    _ = db.execute("create table gate ()")
-    _ = db.execute("""
-      create function pass_gate() returns trigger language plpgsql
-      as 'begin lock table gate in share mode; return null; end'
-      """)
-    _ = db.execute("""
-      do $$ begin
-        create trigger pass_gate after insert or update on route
-          for each row execute function pass_gate();
-        create trigger pass_gate after insert on truck for each row execute function pass_gate();
-        create trigger pass_gate after insert or delete on st_key
-          for each row execute function pass_gate();
-        create trigger pass_gate after insert or update of stamp on st_member
-          for each row execute function pass_gate();
-        create trigger engineer_passes_gate after delete on st_member
-          for each row when (old.role = 0) execute function pass_gate();
-      end $$
-      """)
-  }
-}
-
-fn close_gate(span: Duration) {
-  with db.Pool = db.new_pool(), db.Db = test_db.of_scene() {
-    db.transaction_no_retry(tx => {
-      tx.execute("lock table gate")
-      _ = tx.one<Int>("select 1")
-      wait(span)
-    })
-  }
-}
-
-fn is_held() -> Bool {
-  not test_db.rows("select 1 from pg_locks where relation = 'gate'::regclass and not granted")
-    .is_empty()
+  scene_db.execute("create table gate ()")
+  scene_db.execute("""
+    create function pass_gate() returns trigger language plpgsql
+    as 'begin lock table gate in share mode; return null; end'
+    """)
+  scene_db.execute("""
+    do $$ begin
+      create trigger pass_gate after insert or update on route
+        for each row execute function pass_gate();
+      create trigger pass_gate after insert on truck for each row execute function pass_gate();
+      create trigger pass_gate after insert or delete on st_key
+        for each row execute function pass_gate();
+      create trigger pass_gate after insert or update of stamp on st_member
+        for each row execute function pass_gate();
+      create trigger engineer_passes_gate after delete on st_member
+        for each row when (old.role = 0) execute function pass_gate();
+    end $$
+    """)
 }
 
 test "an admin who is removed while they're adding an engineer adds nobody" {
@@ -56,14 +39,14 @@ test "an admin who is removed while they're adding an engineer adds nobody" {
     (bob, _) = log_in_admin("bob")
     add_gate()
     (_, reply, _) = tasks.all(
-      () => close_gate(2s),
+      () => scene_db.hold("lock table gate", 2s),
       () => {
         wait(500ms)
         scene.try_add_engineer(ann, "mal")
       },
       () => {
         wait(1s)
-        expect is_held() and try_remove(bob, ann_id).status() == 204
+        expect scene_db.is_held("gate") and try_remove(bob, ann_id).status() == 204
         expect scene.names(bob) == ["bob"]
       },
     )
@@ -169,14 +152,14 @@ test "no write that's held part-way is saved after its admin's removal" {
     before = saved()
     add_gate()
     (_, reply, when_removed) = tasks.all(
-      () => close_gate(2s),
+      () => scene_db.hold("lock table gate", 2s),
       () => {
         wait(500ms)
         agency.ask_for(write)
       },
       () => {
         wait(1s)
-        expect is_held()
+        expect scene_db.is_held("gate")
         agency.remove_ann()
       },
     )

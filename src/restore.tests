@@ -1,10 +1,10 @@
 // Which keys work after a restore. A backup here is of the keys alone, and test/restore.py takes a
 // real one.
 import keys { FakeKeys }
-import server/db
 import server/scenarios { TestClient, kill, start }
 import server/test_db
 import ./scene { with_server }
+import ./scene_db
 
 with scenarios, Keys, KeyChecks = FakeKeys.with_keys([("DATABASE_URL", "".bytes)])
 
@@ -16,15 +16,12 @@ fn back_up() -> Text {
 // This leaves the server stopped.
 fn restore(backup: Str) {
   kill()
-  with db.Pool = db.new_pool(), db.Db = test_db.of_scene() {
-    db.transaction(tx => {
-      tx.execute("delete from st_key")
-      tx.execute(
-        "insert into st_key select * from json_populate_recordset(null::st_key, {backup}::json)"
-      )
-      tx.must_change("update st_origin set is_copy = true")
-    })
-  }
+  written = scene_db.transact([
+    "delete from st_key",
+    "insert into st_key select * from json_populate_recordset(null::st_key, {backup}::json)",
+    "update st_origin set is_copy = true",
+  ])
+  expect written.last() == 1
 }
 
 type TruckId = Int where 1 <= it <= 2

@@ -4,6 +4,7 @@ import time
 import server/scenarios { TestClient, kill, move_clock, start, wait }
 import server/test_db
 import ./scene { set_up, try_begin, try_send, with_server }
+import ./scene_db
 
 with scenarios, Keys, KeyChecks = FakeKeys.with_keys([("DATABASE_URL", "".bytes)])
 
@@ -242,13 +243,7 @@ test "a batch that's being saved as its key ends is saved before the admin is an
     id = try_begin(north, 1).int_at("id")
     (_, reply, when_answered) = tasks.all(
       // The batch has passed its key's check when it comes to wait for this lock.
-      () => with db.Pool = db.new_pool(), db.Db = test_db.of_scene() {
-        db.transaction_no_retry(tx => {
-          tx.execute("lock table reading in share mode")
-          _ = tx.one<Int>("select 1")
-          wait(2s)
-        })
-      },
+      () => scene_db.hold("lock table reading in share mode", 2s),
       () => {
         wait(500ms)
         try_send(north, id, 0, "[1, 2]")
