@@ -5,7 +5,6 @@ import sql
 import tasks
 import server/scenarios { kill, start, wait }
 import server/test_db
-import ./main as server
 import ./units
 import ./scene { set_up, try_begin, try_send, upload, with_server }
 import ./scene_db
@@ -237,7 +236,6 @@ test "an admin is deleted only if a later one stays" {
 }
 
 test "a database from before these rules goes on with the surveys that it has" {
-  steps = Migrations.steps[..14]
   rows: List<Sql> = [
     "insert into route values (1, 'A1', 20)",
     "insert into truck values (1, 'north')",
@@ -245,8 +243,7 @@ test "a database from before these rules goes on with the surveys that it has" {
     "insert into reading values (1, 0, 1), (1, 10, 1), (1, 20, 5), (1, 30, 5), (2, 0, 1), (2, 10, 1)",
     "insert into section values (1, 0, 20, 1, 0), (1, 20, 40, 5, 0)",
   ]
-  settings: List<Text> = ["ADMIN_NAME=admin", "ADMIN_PASSWORD={scene.admin_password}"]
-  test_db.run(server.main, steps, settings: settings, inserts: rows, () => {
+  scene.with_older_database(:before_reading_is_kept, rows, () => {
     boss = scene.admin()
     expect boss.get("/routes/1").body
       == `{"id":1,"name":"A1","min_section_m":20,"min_difference":0.000,"breaks_m":[]}`
@@ -268,15 +265,14 @@ test "an upgrade ends no key, and its truck goes on with a survey that's dated i
     "insert into truck values (1, 'north')",
     "insert into survey values (1, 1, 1, '9999-12-31', 0, 0, 'uploading')",
 
-    // The build that had 33 steps made this key, just for this test.
+    // The older build made this key, just for this test.
     """
       insert into st_key (id, sum, holder, maker, scopes, name, made, kind)
       values ('18ab3566126c68d6', sha256('[REDACTED]'), 'tenant:device:1',
         'an admin', '', 'north', now(), 'device')
       """,
   ]
-  settings: List<Text> = ["ADMIN_NAME=admin", "ADMIN_PASSWORD={scene.admin_password}"]
-  test_db.run(server.main, Migrations.steps[..33], settings: settings, inserts: rows, () => {
+  scene.with_older_database(:before_restore_ends_keys, rows, () => {
     truck = scenarios.as_user("north")
       .with_header("authorization", "Bearer [REDACTED]")
     expect try_send(truck, 1, 0, "[1, 1, 5, 5]").status() == 200

@@ -4,9 +4,6 @@ import sql
 import tasks
 import server/account
 import server/scenarios
-import server/test_db
-import ./database
-import ./main as server
 import ./scene {
   admin_password, log_in_admin, start_with, try_log_in, try_remove, with_first_admin,
 }
@@ -83,23 +80,15 @@ fn with_old_admins(check: fn()) {
       """,
     "insert into st_added_admin select encode(sha256(name::bytea), 'hex') from st_member",
   ]
-  settings: List<Text> = ["ADMIN_NAME=bob", "ADMIN_PASSWORD={admin_password}"]
-  test_db.run(
-    server.main,
-    database.Migrations.steps[..22],
-    settings: settings,
-    inserts: rows,
-    () => {
-      // Only a hash that's made in the scene works there.
-      hash = with account.Logins = account.new_logins(account.AttemptLimits {}) {
-        account.hash(admin_password)
-      }
+  scene.with_older_database(:before_create_admin_role, rows, admin_name: "bob", () => {
+    // Only a hash that's made in the scene works there.
+    hash = with account.Logins = account.new_logins(account.AttemptLimits {}) {
+      account.hash(admin_password)
+    }
 
-      scene_db.execute("update st_member set stamp = {hash}")
-
-      check()
-    },
-  )
+    scene_db.execute("update st_member set stamp = {hash}")
+    check()
+  })
 }
 
 test "admins from before they had an order can't remove each other, and a new one removes both" {

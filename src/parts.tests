@@ -6,7 +6,7 @@ import random
 import tasks
 import server/scenarios { TestClient }
 import ./route_settings { Breaks }
-import ./scene { await_sections, read_pages, set_up, spans_in, upload, with_server }
+import ./scene { await_sections, describe, read_pages, set_up, spans_in, upload, with_server }
 import ./units { Measure }
 
 with scenarios, Keys, KeyChecks = FakeKeys.with_keys([("DATABASE_URL", "".bytes)])
@@ -32,14 +32,14 @@ data Received is Json {
 // Reads all of survey 1 in pages and as a sheet, which have to agree.
 fn read_whole(engineer: TestClient) -> List<Section> {
   rows = read_pages<Section>(engineer, "/surveys/1/sections", 1_000)
-  expect sheet_lines(engineer, "") == ["{section_columns}"] + rows.map(cells_of)
+  expect download(engineer, "") == ["{section_columns}"] + rows.map(cells_of)
   rows
 }
 
 // The same, for a part.
 fn read_part(engineer: TestClient, query: Str, limit: Int) -> List<Received> {
   rows = read_pages<Received>(engineer, "/surveys/1/sections?{query}", limit)
-  lines = sheet_lines(engineer, query)
+  lines = download(engineer, query)
   expect lines[0] == "{section_columns}|inside_m|inside_mean|inside_std_dev"
   expect lines[1..] == rows.map(row => {
     "{cells_of(row.section.value)}|{row.inside_m}|{row.inside_mean}|{row.inside_std_dev}"
@@ -48,10 +48,11 @@ fn read_part(engineer: TestClient, query: Str, limit: Int) -> List<Received> {
   rows
 }
 
-fn sheet_lines(engineer: TestClient, query: Str) -> List<Text> {
+// Returns the lines of survey 1's sheet, whose name is the same for any part.
+fn download(engineer: TestClient, query: Str) -> List<Text> {
   sheet = engineer.get("/surveys/1/sections.csv?{query}")
   expect sheet.header("content-disposition").contains("A1 2027-03-01 sections.csv")
-  csv.rows(sheet.body, ',').map(cells => cells.join("|"))
+  scene.sheet_lines(sheet)
 }
 
 const section_columns: Str = "route_id|surveyed_on|start_m|end_m|length_m|mean|std_dev"
@@ -80,8 +81,6 @@ fn shown_inside(engineer: TestClient, query: Str) -> List<Text> {
     "{describe(row.section.value)} [{row.inside_m}, {row.inside_mean}, {row.inside_std_dev}]"
   })
 }
-
-fn describe(row: Section) -> Text { "{row.start_m}-{row.end_m} ({row.mean}, {row.std_dev})" }
 
 test "a part leaves out the sections that only touch it" {
   with_server(() => {

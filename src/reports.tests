@@ -1,4 +1,3 @@
-import csv
 import json
 import keys { FakeKeys }
 import tasks
@@ -7,9 +6,6 @@ import ./scene { await_sections, set_up, try_begin, try_set_minimum, upload, wit
 
 with scenarios, Keys, KeyChecks = FakeKeys.with_keys([("DATABASE_URL", "".bytes)])
 
-// A sheet's rows, each with a bar between its cells.
-fn lines_of(sheet: Reply) -> List<Text> { csv.rows(sheet.body, ',').map(cells => cells.join("|")) }
-
 test "the sheet has a row for each section" {
   with_server(() => {
     (boss, truck) = set_up()
@@ -17,7 +13,7 @@ test "the sheet has a row for each section" {
     _ = await_sections(boss, id)
     sheet = boss.get("/surveys/{id}/sections.csv")
     expect sheet.header("content-disposition").contains("A1 2027-03-01 sections.csv")
-    expect lines_of(sheet) == [
+    expect scene.sheet_lines(sheet) == [
       "route_id|surveyed_on|start_m|end_m|length_m|mean|std_dev",
       "1|2027-03-01|500|540|40|1.500|0.500",
       "1|2027-03-01|540|570|30|6.000|0.816",
@@ -35,7 +31,7 @@ test "a route's name can't run as a formula, or choose the sheet's folder" {
     id = upload(truck, "[1]", scene.try_add_route(boss, `=SUM(1,"2")/../x`, 20).int_at("id"))
     _ = await_sections(boss, id)
     sheet = boss.get("/surveys/{id}/sections.csv")
-    expect lines_of(sheet)[1] == "2|2027-03-01|0|10|10|1.000|0.000"
+    expect scene.sheet_lines(sheet)[1] == "2|2027-03-01|0|10|10|1.000|0.000"
     expect not sheet.header("content-disposition").contains("/")
   })
 }

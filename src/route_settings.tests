@@ -1,18 +1,11 @@
-import csv
 import keys { FakeKeys }
 import tasks
 import server/scenarios { Reply }
-import ./scene { await_sections, sections_after, set_up, spans, spans_in, upload, with_server }
+import ./scene {
+  await_sections, describe_page, sections_after, set_up, spans, spans_in, upload, with_server,
+}
 
 with scenarios, Keys, KeyChecks = FakeKeys.with_keys([("DATABASE_URL", "".bytes)])
-
-// A page's sections, as in "0-40 (2.000, 1.000)".
-fn figures(page: Reply) -> List<Text> {
-  List.filled_by(page.int_at("items.size"), at => {
-    span = "{page.int_at("items.{at}.start_m")}-{page.int_at("items.{at}.end_m")}"
-    "{span} ({page.json_at("items.{at}.mean")}, {page.json_at("items.{at}.std_dev")})"
-  })
-}
 
 fn is_too_close(reply: Reply, pair: Str) -> Bool {
   reply.status() == 409
@@ -30,13 +23,13 @@ test "a least difference finds a step on one side of the mean, and joins the ear
     (boss, truck) = set_up()
     id = upload(truck, "[1, 1, 3, 3, 5, 5]")
     two: List<Text> = ["0-40 (2.000, 1.000)", "40-60 (5.000, 0.000)"]
-    expect figures(await_sections(boss, id)) == two
-    expect figures(sections_after(boss, `{"min_difference":2}`, id))
+    expect describe_page(await_sections(boss, id)) == two
+    expect describe_page(sections_after(boss, `{"min_difference":2}`, id))
       == ["0-20 (1.000, 0.000)", "20-40 (3.000, 0.000)", "40-60 (5.000, 0.000)"]
     expect boss.get("/routes/1").int_at("min_section_m") == 20
-    expect figures(sections_after(boss, `{"min_difference":2.001}`, id)) == two
+    expect describe_page(sections_after(boss, `{"min_difference":2.001}`, id)) == two
     for changes in [`{"min_difference":3.001}`, `{"min_difference":10000}`] {
-      expect figures(sections_after(boss, changes, id)) == ["0-60 (3.000, 1.633)"]
+      expect describe_page(sections_after(boss, changes, id)) == ["0-60 (3.000, 1.633)"]
     }
   })
 }
@@ -45,9 +38,10 @@ test "the closer pair is joined first" {
   with_server(() => {
     (boss, truck) = set_up()
     id = upload(truck, "[1, 1, 1.8, 1.8, 2.4, 2.4, 2.4, 2.4]")
-    expect figures(sections_after(boss, `{"min_difference":1}`, id))
+    expect describe_page(sections_after(boss, `{"min_difference":1}`, id))
       == ["0-20 (1.000, 0.000)", "20-80 (2.200, 0.283)"]
-    expect figures(sections_after(boss, `{"min_difference":1.201}`, id)) == ["0-80 (1.900, 0.574)"]
+    expect describe_page(sections_after(boss, `{"min_difference":1.201}`, id))
+      == ["0-80 (1.900, 0.574)"]
   })
 }
 
@@ -55,9 +49,10 @@ test "the means that are compared are the rounded ones" {
   with_server(() => {
     (boss, truck) = set_up()
     id = upload(truck, "[1, 1, 1.499, 1.5]")
-    expect figures(sections_after(boss, `{"min_difference":0.5}`, id))
+    expect describe_page(sections_after(boss, `{"min_difference":0.5}`, id))
       == ["0-20 (1.000, 0.000)", "20-40 (1.500, 0.001)"]
-    expect figures(sections_after(boss, `{"min_difference":0.501}`, id)) == ["0-40 (1.250, 0.250)"]
+    expect describe_page(sections_after(boss, `{"min_difference":0.501}`, id))
+      == ["0-40 (1.250, 0.250)"]
   })
 }
 
@@ -74,7 +69,7 @@ test "breaks are shown in road order, and end sections unless they're too near a
     expect boss.get("/routes/1").body == added.body
     expect boss.get("/routes").json_at("items.0") == added.body
 
-    expect figures(await_sections(boss, upload(truck, "[2, 2, 2, 2, 2, 2, 2, 2, 2, 2]")))
+    expect describe_page(await_sections(boss, upload(truck, "[2, 2, 2, 2, 2, 2, 2, 2, 2, 2]")))
       == ["0-40 (2.000, 0.000)", "40-70 (2.000, 0.000)", "70-100 (2.000, 0.000)"]
     expect spans(boss, upload(truck, "[2, 2, 2, 2, 2, 2, 2]", start_m: 20)) == "20-40 40-70 70-90"
     expect spans(boss, upload(truck, "[2]", start_m: 30)) == "30-40"
@@ -92,28 +87,27 @@ test "new breaks section a survey again, and replace the old ones" {
     (boss, truck) = set_up()
     id = upload(truck, "[1, 1, 2, 2, 8, 8, 9, 9]")
     halves: List<Text> = ["0-40 (1.500, 0.500)", "40-80 (8.500, 0.500)"]
-    expect figures(await_sections(boss, id)) == halves
-    expect figures(sections_after(boss, `{"breaks_m":[40]}`, id)) == [
+    expect describe_page(await_sections(boss, id)) == halves
+    expect describe_page(sections_after(boss, `{"breaks_m":[40]}`, id)) == [
       "0-20 (1.000, 0.000)",
       "20-40 (2.000, 0.000)",
       "40-60 (8.000, 0.000)",
       "60-80 (9.000, 0.000)",
     ]
 
-    expect figures(sections_after(boss, `{"breaks_m":[]}`, id)) == halves
+    expect describe_page(sections_after(boss, `{"breaks_m":[]}`, id)) == halves
     _ = sections_after(boss, `{"breaks_m":[40]}`, id)
 
     // Nothing is joined across the break, and the sheet and comparisons have the same sections.
-    expect figures(sections_after(boss, `{"min_difference":10}`, id)) == halves
-    expect csv.rows(boss.get("/surveys/{id}/sections.csv").body, ',')[1..]
-        .map(row => row[2..].join("|"))
-      == ["0|40|40|1.500|0.500", "40|80|40|8.500|0.500"]
+    expect describe_page(sections_after(boss, `{"min_difference":10}`, id)) == halves
+    expect scene.sheet_lines(boss.get("/surveys/{id}/sections.csv"))[1..]
+      == ["1|2027-03-01|0|40|40|1.500|0.500", "1|2027-03-01|40|80|40|8.500|0.500"]
     changes = boss.get("/surveys/{id}/comparison/{upload(truck, "[1, 1, 1, 1, 1, 1, 1, 1]")}")
     expect spans_in(changes) == "0-40 40-80"
     expect changes.json_at("items.0.change") == "0.500"
       and changes.json_at("items.1.change") == "7.500"
 
-    expect figures(sections_after(boss, `{"breaks_m":[]}`, id)) == ["0-80 (5.000, 3.536)"]
+    expect describe_page(sections_after(boss, `{"breaks_m":[]}`, id)) == ["0-80 (5.000, 3.536)"]
   })
 }
 

@@ -1,24 +1,42 @@
 // What the scenes share. A scene runs the real server beside an empty database, on a simulated
 // network and clock.
+import csv
 import json { Json }
+import sql
 import server/db { Schema }
 import server/scenarios { Reply, TestClient, anonymous, as_user, becomes_true }
 import server/test_db
 import ./database
 import ./main as server
+import ./sections { Section }
 
 pub const admin_password: Str = "the admin's password for tests"
 
 pub fn with_server(scene: fn()) { with_first_admin("admin", scene) }
 
 pub fn with_first_admin(name: Str, scene: fn()) {
-  settings: List<Text> = ["ADMIN_NAME={name}", "ADMIN_PASSWORD={admin_password}"]
-  test_db.run(server.main, database.Migrations.steps, settings: settings, scene)
+  test_db.run(server.main, database.Migrations.steps, settings: admin_settings(name), scene)
+}
+
+// Each is named for the first migration that it lacked. New steps go at the end, so these counts
+// never change.
+pub table OlderBuild       | step_count: Int {
+  before_reading_is_kept   | 14
+  before_create_admin_role | 22
+  before_restore_ends_keys | 33
+}
+
+// The server starts on a database that the older build made, and that has these rows.
+pub fn with_older_database(build: OlderBuild, rows: [Sql], admin_name: Str = "admin", scene: fn()) {
+  steps = database.Migrations.steps[..build.step_count]
+  test_db.run(server.main, steps, settings: admin_settings(admin_name), inserts: rows, scene)
 }
 
 // Stops the server if it's running, and starts it.
-pub fn start_with(admin_name: Str) {
-  scenarios.start(["ADMIN_NAME={admin_name}", "ADMIN_PASSWORD={admin_password}"])
+pub fn start_with(admin_name: Str) { scenarios.start(admin_settings(admin_name)) }
+
+fn admin_settings(name: Str) -> List<Text> {
+  ["ADMIN_NAME={name}", "ADMIN_PASSWORD={admin_password}"]
 }
 
 pub fn try_log_in(name: Str, password: Str) -> Reply {
@@ -125,6 +143,21 @@ pub fn spans_in(page: Reply) -> Text {
       "{page.int_at("items.{at}.start_m")}-{page.int_at("items.{at}.end_m")}"
     })
     .join(" ")
+}
+
+// Writes a section as "start-end (mean, standard deviation)".
+pub fn describe(row: Section) -> Text { "{row.start_m}-{row.end_m} ({row.mean}, {row.std_dev})" }
+
+// Describes each of a page's sections.
+pub fn describe_page(page: Reply) -> List<Text> {
+  rows = json.decode<List<Section>>(page.json_at("items"))
+  expect page.json_at("items") == json.encode(rows)  // so each figure was sent with three places
+  rows.map(describe)
+}
+
+// A sheet's rows, each with a bar between its cells.
+pub fn sheet_lines(sheet: Reply) -> List<Text> {
+  csv.rows(sheet.body, ',').map(cells => cells.join("|"))
 }
 
 data Listed<T> { items: List<T>, next: Text? }
