@@ -2,10 +2,8 @@
 """Hands over between real copies of the server, where hashing a password takes real time."""
 import concurrent.futures
 import contextlib
-import os
-import subprocess
 
-from client import PASSWORD, call, log_in
+from client import PASSWORD, PORT, call, log_in, serving
 
 
 class Admin:
@@ -13,15 +11,14 @@ class Admin:
 
     def __init__(self, name, port, running):
         self.name, self.port = name, port
-        settings = {**os.environ, "PORT": str(port), "ADMIN_NAME": name, "ADMIN_PASSWORD": PASSWORD}
-        server = running.enter_context(subprocess.Popen([os.environ["PROGRAM"]], env=settings))
-        running.callback(server.terminate)
+        running.enter_context(serving(name, port))
 
     def log_in(self):
-        self.account = log_in(self.port, self.name)
+        self.account = log_in(self.name, self.port)
 
     def call(self, method, path, body=None):
-        return call(self.port, method, path, self.account["token"], body)
+        # A request may wait behind all the others that hash a password.
+        return call(method, path, self.account["token"], body, self.port, timeout=90)
 
     def remove(self, other):
         return self.call("DELETE", f"/engineers/{other.account['id']}")[0]
@@ -35,8 +32,7 @@ class Admin:
 
 with contextlib.ExitStack() as running, concurrent.futures.ThreadPoolExecutor(40) as pool:
     # Two copies start at once, and one of their admins comes after the other.
-    port = int(os.environ["PORT"])
-    admins = [Admin("ann", port, running), Admin("bob", port + 1, running)]
+    admins = [Admin("ann", PORT, running), Admin("bob", PORT + 1, running)]
     for admin in admins:
         admin.log_in()
     earlier, later = sorted(admins, key=lambda admin: admin.account["role"])

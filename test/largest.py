@@ -4,61 +4,16 @@ import concurrent.futures
 import contextlib
 import csv
 import io
-import json
-import os
 import pathlib
 import random
-import subprocess
 import sys
 import threading
 import time
-import urllib.error
-import urllib.request
+
+from client import add_truck, await_sectioned, call, log_in, ok, serving
 
 READINGS, BATCH = 200_000, 10_000
 FIGURES = ("start_m", "end_m", "mean", "std_dev", "inside_m", "inside_mean", "inside_std_dev")
-PASSWORD = "the admin's password for tests"
-
-
-def call(method, path, token=None, body=None):
-    """Returns the reply's status and text."""
-    headers = {"content-type": "application/json"}
-    if token:
-        headers["authorization"] = f"Bearer {token}"
-    data = None if body is None else json.dumps(body).encode()
-    request = urllib.request.Request(os.environ["URL"] + path, data, headers, method=method)
-    try:
-        with urllib.request.urlopen(request, timeout=60) as reply:
-            return reply.status, reply.read().decode("utf-8-sig")
-    except urllib.error.HTTPError as refusal:
-        return refusal.code, refusal.read().decode()
-
-
-def ok(method, path, token=None, body=None):
-    status, text = call(method, path, token, body)
-    assert status in (200, 201), (method, path, status, text)
-    return json.loads(text)
-
-
-def wait_for(what, is_done):
-    began = time.monotonic()
-    while not is_done():
-        assert time.monotonic() - began < 120, f"gave up waiting for {what}"
-        time.sleep(0.1)
-    print(f"{what}: {time.monotonic() - began:.1f} s")
-
-
-def is_up():
-    try:
-        return call("GET", "/healthz")[0] == 200
-    except OSError:
-        return False
-
-
-def add_truck(admin, name):
-    """Returns its key."""
-    truck_id = ok("POST", "/trucks", admin, {"name": name})["id"]
-    return ok("POST", f"/trucks/{truck_id}/key", admin, {"password": PASSWORD})["key"]
 
 
 def upload(truck, route, thousandths):
@@ -68,8 +23,8 @@ def upload(truck, route, thousandths):
     for at in range(0, READINGS, BATCH):
         batch = [value / 1000 for value in thousandths[at : at + BATCH]]
         ok("POST", path, truck, {"from_m": 10 * at, "readings": batch})
-    status, text = call("POST", path, truck, {"from_m": 10 * READINGS, "readings": [1]})
-    assert status == 409 and "survey_too_long" in text, text
+    status, refusal = call("POST", path, truck, {"from_m": 10 * READINGS, "readings": [1]})
+    assert status == 409 and refusal["code"] == "survey_too_long", refusal
     ok("POST", f"/uploads/{survey}/complete", truck, {"end_m": 10 * READINGS})
     return survey
 
@@ -100,7 +55,7 @@ def patrolling(truck, route):
 
 def checked_sheet(admin, survey, thousandths, min_m, least=0, breaks=frozenset()):
     """Checks a survey's sheet against its readings, and returns where its sections end."""
-    wait_for("sectioning", lambda: ok("GET", f"/surveys/{survey}", admin)["status"] == "sectioned")
+    await_sectioned(admin, survey)
     status, text = call("GET", f"/surveys/{survey}/sections.csv", admin)
     assert status == 200, (status, text)
     ends, last_mean = [0], None
@@ -168,8 +123,7 @@ def check_settings(admin, truck):
 
 
 def check():
-    wait_for("startup", is_up)
-    admin = ok("POST", "/login", body={"name": "admin", "password": PASSWORD})["token"]
+    admin = log_in()["token"]
     truck = add_truck(admin, "north")
 
     # The longest name and a section for each reading make the largest sheet.
@@ -210,13 +164,11 @@ def check():
     check_settings(admin, truck)
 
 
-settings = {**os.environ, "ADMIN_NAME": "admin", "ADMIN_PASSWORD": PASSWORD}
 log = pathlib.Path("server.log")
-with subprocess.Popen([os.environ["PROGRAM"]], env=settings, stderr=log.open("w")) as server:
-    try:
+try:
+    with serving(log=log.open("w")):
         check()
-    finally:
-        server.terminate()
-        print(log.read_text(), file=sys.stderr)
+finally:
+    print(log.read_text(), file=sys.stderr)
 over_limit = [line for line in log.read_text().splitlines() if "CPU" in line]
 assert not over_limit, over_limit
