@@ -113,6 +113,38 @@ test "a survey is completed only with one reading for each ten metres" {
   })
 }
 
+// Saves survey 1's sections with these bounds, as the job would. Returns why the database refused.
+fn refusal_of_sections(bounds: [(Int, Int)]) -> Text? {
+  (starts, ends) = (bounds.map(pair => pair.0), bounds.map(pair => pair.1))
+  _ = scene_db.transact([
+    "insert into section select 1, unnest({starts}::int8[]), unnest({ends}::int8[]), 1, 0",
+    "update survey set status = 'sectioned', route_revision = 1 where id = 1",
+  ]) catch e {
+    return e.detail()
+  }
+
+  none
+}
+
+test "the database refuses sections with a gap, an overlap or a short one" {
+  with_server(() => {
+    (_, truck) = set_up()
+    _ = upload(truck, "[1, 1, 5, 5, 5, 5]")
+    kill()  // so that the job doesn't get there first
+    uncovered = "it broke the rule sections_cover_survey"
+    expect refusal_of_sections([]) == uncovered
+    expect refusal_of_sections([(10, 60)]) == uncovered
+    expect refusal_of_sections([(0, 50)]) == uncovered
+    expect refusal_of_sections([(0, 20), (30, 60)]) == uncovered
+    expect refusal_of_sections([(0, 30), (20, 60)]) == uncovered
+    expect refusal_of_sections([(0, 50), (50, 60)]) == "it broke the rule sections_are_long_enough"
+    expect refusal_of_sections([(0, 20), (20, 60)]) is none
+
+    expect breaks("new_minimum_hides_sections", "update route set min_section_m = 30")
+    expect breaks("reading_is_final", "update reading set roughness = 2")
+  })
+}
+
 test "sections that are on show can't be changed, deleted or added to" {
   with_surveys(() => {
     expect breaks("section_is_final", "update section set mean = 2 where start_m = 100")

@@ -1,18 +1,33 @@
 import keys { FakeKeys }
 import tasks
-import server/scenarios
+import server/scenarios { anonymous }
 import server/test_db
 import ./scene {
-  set_up, spans, try_begin, try_complete, try_send, try_set_minimum, upload, with_server,
+  set_up, spans, try_add_route, try_begin, try_complete, try_send, try_set_minimum, upload,
+  with_server,
 }
 
 with scenarios, Keys, KeyChecks = FakeKeys.with_keys([("DATABASE_URL", "".bytes)])
+
+test "adding a route takes a login, a new name and a minimum length" {
+  with_server(() => {
+    expect scene.try_log_in("admin", "a wrong guess").status() == 401
+    expect try_add_route(anonymous(), "A1", 100).status() == 401
+
+    boss = scene.admin()
+    expect try_add_route(boss, "A1", 100).body
+      == `{"id":1,"name":"A1","min_section_m":100,"min_difference":0.000,"breaks_m":[]}`
+    expect try_add_route(boss, "A1", 200).status() == 409
+    expect try_add_route(boss, "A2", 0).status() == 400
+    expect try_add_route(boss, "", 100).status() == 400
+  })
+}
 
 test "a route's name has 1 to 200 characters, however many bytes they take" {
   with_server(() => {
     boss = scene.admin()
     for (count, status) in [(0, 400), (200, 201), (201, 400)] {
-      expect scene.try_add_route(boss, "é".repeat(count), 20).status() == status
+      expect try_add_route(boss, "é".repeat(count), 20).status() == status
     }
   })
 }
@@ -20,7 +35,7 @@ test "a route's name has 1 to 200 characters, however many bytes they take" {
 test "a route lists its own surveys, the latest first" {
   with_server(() => {
     (boss, truck) = set_up()
-    other = scene.try_add_route(boss, "A2", 50).int_at("id")
+    other = try_add_route(boss, "A2", 50).int_at("id")
     for day in ["2025-06-01", "2026-06-01", "2024-06-01"] { _ = try_begin(truck, 1, day: day) }
     _ = try_begin(truck, other)
 
@@ -48,7 +63,7 @@ test "of a route's surveys that have one date, the last to begin is listed first
 test "a new minimum sections the route's completed surveys again, and the old sections are hidden" {
   with_server(() => {
     (boss, truck) = set_up()
-    other = upload(truck, "[1, 1, 5, 5]", scene.try_add_route(boss, "A2", 20).int_at("id"))
+    other = upload(truck, "[1, 1, 5, 5]", try_add_route(boss, "A2", 20).int_at("id"))
     (id, unfinished) = (upload(truck, "[1, 1, 5, 5, 5, 1, 1, 1]"), try_begin(truck, 1).int_at("id"))
     expect spans(boss, id) == "0-20 20-50 50-80"
     expect try_set_minimum(boss, 0).status() == 400

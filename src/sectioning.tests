@@ -1,4 +1,3 @@
-import error
 import json
 import keys { FakeKeys }
 import tasks
@@ -18,25 +17,6 @@ test "a completed survey gets its sections" {
     expect page.json_at("items.0") == `{"start_m":500,"end_m":540,"mean":1.500,"std_dev":0.500}`
     expect page.json_at("items.1") == `{"start_m":540,"end_m":570,"mean":6.000,"std_dev":0.816}`
     expect spans(boss, upload(truck, "[3]")) == "0-10"
-  })
-}
-
-test "a survey is completed only where its readings end, and takes no more afterward" {
-  with_server(() => {
-    (boss, truck) = set_up()
-    id = try_begin(truck, 1).int_at("id")
-    expect try_complete(truck, id, 0).contains("no_readings")
-    expect try_send(truck, id, 0, "[1, 1, 5, 5]").status() == 200
-    for end_m in [30, 50] { expect try_complete(truck, id, end_m).contains("wrong_end") }
-    expect try_complete(scene.add_truck(boss, "south"), id, 40).status() == 404
-    expect boss.get("/surveys/{id}/sections").contains("not_sectioned")
-
-    expect try_complete(truck, id, 40).text_at("status") == "sectioning"
-    expect spans(boss, id) == "0-20 20-40"
-    expect try_complete(truck, id, 40).text_at("status") == "sectioned"
-    expect try_send(truck, id, 20, "[5, 5]").status() == 200
-    expect try_send(truck, id, 20, "[5, 5, 9]").contains("already_complete")
-    expect truck.get("/surveys/{id}/sections").status() == 401
   })
 }
 
@@ -115,39 +95,6 @@ test "a spare job leaves a sectioned survey as it is" {
 
     expect becomes_true(1m, () => test_db.rows("select id from st_jobs").is_empty())
     expect boss.get("/surveys/{id}/sections").body == before
-  })
-}
-
-// Saves sections with these bounds as the job would, and returns whether the database took them.
-fn is_saved(survey_id: Int, bounds: [(Int, Int)]) -> Bool {
-  made = bounds.map(((start_m, end_m)) => Section { start_m, end_m, mean: 1, std_dev: 0 })
-  db.transaction(tx => save("1", edit tx, survey_id, Outcome {
-    revision: 1,
-    sections: made,
-  })) catch _ {
-    return false
-  }
-
-  true
-}
-
-test "the database refuses sections with a gap, an overlap or a short one" {
-  with_server(() => {
-    (_, truck) = set_up()
-    id = upload(truck, "[1, 1, 5, 5, 5, 5]")
-    kill()  // so that the job doesn't get there first
-    with db.Pool = db.new_pool(), db.Db = test_db.of_scene() {
-      expect not is_saved(id, [])
-      expect not is_saved(id, [(10, 60)])
-      expect not is_saved(id, [(0, 50)])
-      expect not is_saved(id, [(0, 20), (30, 60)])
-      expect not is_saved(id, [(0, 30), (20, 60)])
-      expect not is_saved(id, [(0, 50), (50, 60)])
-      expect is_saved(id, [(0, 20), (20, 60)])
-
-      expect db.execute("update route set min_section_m = 30") fails error.Error { status: 500, .. }
-      expect db.execute("update reading set roughness = 2") fails error.Error { status: 500, .. }
-    }
   })
 }
 

@@ -3,7 +3,7 @@ import tasks
 import time
 import server/scenarios { TestClient, kill, move_clock, start, wait }
 import server/test_db
-import ./scene { set_up, try_begin, try_send, with_server }
+import ./scene { set_up, try_begin, try_complete, try_send, with_server }
 import ./scene_db
 
 with scenarios, Keys, KeyChecks = FakeKeys.with_keys([("DATABASE_URL", "".bytes)])
@@ -50,6 +50,25 @@ test "batches leave no gap, and a repeat adds and changes nothing" {
 
     expect truck.get("/uploads/{id}").int_at("end_m") == 530
     expect stored() == "500:1 510:2.5 520:3"
+  })
+}
+
+test "a survey is completed only where its readings end, and takes no more afterward" {
+  with_server(() => {
+    (boss, truck) = set_up()
+    id = try_begin(truck, 1).int_at("id")
+    expect try_complete(truck, id, 0).contains("no_readings")
+    expect try_send(truck, id, 0, "[1, 1, 5, 5]").status() == 200
+    for end_m in [30, 50] { expect try_complete(truck, id, end_m).contains("wrong_end") }
+    expect try_complete(scene.add_truck(boss, "south"), id, 40).status() == 404
+    expect boss.get("/surveys/{id}/sections").contains("not_sectioned")
+
+    expect try_complete(truck, id, 40).text_at("status") == "sectioning"
+    expect scene.spans(boss, id) == "0-20 20-40"
+    expect try_complete(truck, id, 40).text_at("status") == "sectioned"
+    expect try_send(truck, id, 20, "[5, 5]").status() == 200
+    expect try_send(truck, id, 20, "[5, 5, 9]").contains("already_complete")
+    expect truck.get("/surveys/{id}/sections").status() == 401
   })
 }
 
@@ -224,7 +243,7 @@ test "a request saves nothing if its key ends while its body is on its way" {
       () => match step {
         "begin" => try_begin(slow, 1)
         "send" => try_send(slow, id, 20, "[3]")
-        else => scene.try_complete(slow, id, 20)
+        else => try_complete(slow, id, 20)
       },
       () => {
         wait(2s)
