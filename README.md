@@ -1,18 +1,24 @@
 # Road Roughness Sectioner
 
-An HTTP service on Postgres that splits surveyed roads into sections of like roughness, by the
-cumulative difference method. Patrol trucks upload a reading for every ten metres, and engineers
-review, compare and download the sections.
+This HTTP service helps a highway agency plan resurfacing, by splitting its roads into sections of like
+roughness. A patrol truck drives a route and uploads a survey, which has a reading for every ten metres.
+Engineers then review the survey's sections, compare them with another year's readings, and download
+them as a sheet. The data is kept in Postgres.
+
+The sections come from the cumulative difference method, which adds up how far each reading is from the
+mean, and cuts the road where that running sum changes direction, unless a section would be too short.
 
 ## Running it
-Build it with `stet build`. It needs Postgres 14 or later, and listens on 127.0.0.1:8080 unless HOST
-or PORT is set. It makes its own tables, and the first admin.
+You need Stet, and Postgres 14 or later. To try the service, run this from the project's folder. It starts
+a Postgres of its own with a database for development, and makes the tables and the first admin.
 
     export ADMIN_NAME=admin ADMIN_PASSWORD='choose a long password'
-    DATABASE_URL=postgres://app@localhost/roads tmp/main
+    stet run
 
-With the same ADMIN_PASSWORD in another shell, this takes one survey from a truck to a sheet:
+The service listens on 127.0.0.1:8080, unless HOST or PORT is set. Once it does, run this in another
+bash shell to take one survey from a truck to a sheet. It needs Python 3, and curl 7.82 or later.
 
+    ADMIN_PASSWORD='choose a long password'
     api() { curl -sS "127.0.0.1:8080$2" -H "Authorization: Bearer $1" "${@:3}"; echo; }
     field() { python3 -c "import json, sys; print(json.load(sys.stdin)['$1'])"; }
 
@@ -29,6 +35,16 @@ With the same ADMIN_PASSWORD in another shell, this takes one survey from a truc
     api $admin /surveys/1/sections.csv
 
 The sheet has two sections: 0 to 40 m with a mean of 1.500, and 40 to 70 m with a mean of 6.000.
+
+To run it on your own Postgres server, make a role and a database there as a superuser, and give their
+address to a build:
+
+    psql -d postgres -c "create role app login password 'choose-another'"
+    createdb -O app -E UTF8 -T template0 roads
+
+    stet build
+    export ADMIN_NAME=admin ADMIN_PASSWORD='choose a long password'
+    DATABASE_URL=postgres://app:choose-another@localhost/roads tmp/main
 
 ## A route's settings
 | Setting | What it is | Default |
@@ -54,7 +70,10 @@ With a minimum of 20 m, the readings 1, 1, 2, 2, 8, 8, 9, 9 give these:
 | 10 | `[]` | 0–80 (5) |
 | 10 | `[40]` | 0–40 (1.5), 40–80 (8.5) |
 
+This changes two settings of the first example's route, and waits for its survey to be sectioned again:
+
     api $admin /routes/1 -X PATCH --json '{"min_difference": 10, "breaks_m": [40]}'
+    sleep 2
 
 A PATCH keeps the settings that it leaves out, and a list replaces the old one. A bad value or a null
 gets 400. A request that would leave two breaks nearer to each other than the minimum gets 409
@@ -70,8 +89,8 @@ For a district or a contract, add `from_m`, `to_m` or both to the list or the sh
     api $admin '/surveys/1/sections.csv?from_m=10'
 
 You get the sections that have road between the two. One that runs past either is trimmed there, and
-has the length, mean and standard deviation of what's left. For the first example's survey and
-settings, both have 10–40 (mean 1.667) and 40–70 (mean 6.000). The road isn't sectioned again, and
+has the length, mean and standard deviation of what's left. For the first example's survey,
+both have 10–40 (mean 1.667) and 40–70 (mean 6.000). The road isn't sectioned again, and
 nothing is saved.
 
 Each is a multiple of 10 from 0 to 102,000,000, and `from_m` has to be the lesser, or you get 400.
@@ -194,93 +213,60 @@ There's no limit on what a truck stores, and nothing is deleted, not even an upl
 abandoned. If a faulty truck or a stolen key is filling the disk, the remedy is to revoke its key.
 
 ## What's proved, and what's tested
-**Proved,** of the sections that are worked out from any survey's readings under any settings:
-- They cover the survey from end to end, with no gaps or overlaps, and each has whole readings.
-- None is shorter than the minimum, unless the whole survey is, and then there's just one.
+`stet prove --thorough` checks the proofs, and `stet test --thorough --scripts` runs the tests. The
+proofs hold for any readings and settings, but they're about values in memory. Finding the right rows in
+the database, and saving and sending the answers, is only tested. The database's own checks apply to
+every program that writes to it, though whoever may alter the tables can turn them off.
+
+### Sections
+It's proved that:
+- A survey's sections cover it from end to end, with no gaps or overlaps, and each has whole readings.
+- None is shorter than the minimum, unless the whole survey is.
 - None runs across a break that's at least the minimum from both ends of the survey.
 - Two neighbors' shown means differ by at least `min_difference`, unless they meet at a break.
-- Each has the mean and the standard deviation of its own readings, rounded to the nearest thousandth.
-- Working them out always ends, and never overflows or panics. How long it takes, and how much
-  memory, isn't proved.
+- Each has the mean and the standard deviation of its own readings, to the nearest thousandth.
+- The method cuts a piece of road only where its running sum turns, and passes over a turn only if it's
+  nearer than the minimum to a cut or an end. That sum returns exactly to zero.
+- Working out the sections always ends, and never panics. It uses no clock, randomness or saved state,
+  so the same readings and settings give the same boundaries.
 
-The compiler also checks that sectioning uses no clock, randomness or saved state, so the same readings
-and settings give the same boundaries.
+With no breaks and a `min_difference` of 0, it's proved that the sections are the method's cuts of the
+whole survey. Otherwise it's only tested, against a slow model, that the four steps are taken in order
+and that just the right neighbors are joined. Which of two close turns is kept is only tested too.
 
-**Proved,** of the steps that choose the cuts:
-- The method cuts a piece of road only where that piece's running sum changes direction. It passes
-  over such a turn only if it's nearer than the minimum to a cut or an end.
-- That running sum, scaled by the count of readings, returns exactly to zero at the piece's end.
-- Joining only takes cuts away.
+The database checks the first four rules before it puts sections on show, apart from whole readings. It
+also refuses to edit sections that are on show, or to show any from earlier settings. It doesn't check
+cuts, means or spreads against the readings. It's only tested that every completed survey gets its
+sections, through crashes and changes of the settings.
 
-With no breaks and a `min_difference` of 0, it's proved that the finished sections are the method's
-cuts of the whole survey. Otherwise it's only tested that the four steps are all taken, in order, and
-that just the right neighbors are joined. No proof rules out joining too many.
+### Parts and comparisons
+It's proved that the sections' pieces inside a part add up to just the surveyed road that you asked for.
+It's also proved that a trimmed row has the figures of the readings that were loaded for it, and that
+trimming never leaves a row too short or too like its neighbor. A row stays whole only if trimming it,
+or the row beside it, would do that. It's only tested, against a slow model, that each piece gets one
+row with the right ends and inside figures, and that the list and the sheet agree.
 
-**Proved,** of a section that runs past `from_m` or `to_m`:
-- It's shown either trimmed or whole. If it's whole, its figures count road that's outside the part.
-- A trimmed one has the length, mean and standard deviation of the readings that were loaded for it.
-- Trimming never leaves a row shorter than the minimum, unless the whole survey is. Nor does it leave
-  two neighbors' means nearer than `min_difference`, unless they meet at a break.
-- It's left whole only if trimming it, or the row beside it, would do one of those.
+It's proved that a comparison's row has both surveys' means over the same road, and their difference.
+That it's given all the road that the two share is only tested, against a slow model.
 
-Which surveyed road lies between `from_m` and `to_m` is proved too. So is which of each section's road
-is in there, and that those pieces add up to all of it. It's only tested that a part has a row for each
-piece, that rows are trimmed to just those pieces, and that the three inside figures are theirs.
+### Pages
+It's proved that the check of a `next` accepts it on just its own list, under the same version of the
+route's settings. It's only tested that the check is told the right list and version, and that the pages
+fit together, even while the settings change.
 
-**Also proved:**
-- A comparison's row covers just the part of its section for which both surveys' readings were
-  loaded. It has both means over that part, and their difference, which is zero if the readings are
-  the same.
-- The check of a page's `next` accepts it on its own list, under the same version of the route's
-  settings. It gives 409 under another version, and 400 on any other list. It's only tested that each
-  change makes a new version, that the check is told the right list and version, and that the pages
-  fit together.
+### Uploads
+Nothing about uploads is proved. The database refuses to change or delete a reading, to add one to a
+completed survey, or to complete a survey without exactly one for each ten metres. It also refuses to
+begin a survey that's dated after tomorrow, or to delete, shorten, reopen or rewrite one. It's only
+tested that retries, races and crashes lose nothing and count nothing twice, and that a slow write
+doesn't hold up another truck.
 
-All of these proofs are about values in memory. Finding the right settings, readings, sections and
-neighbors in the database, and saving and sending the answers, is only tested, apart from the checks
-below.
+### Access
+Nothing about access is proved. The database refuses to delete an admin unless a later one stays. It's
+only tested who may do what, that a truck can't see another's readings, and that keys and passwords
+aren't logged or saved as they are. The same goes for a restore ending every key, and for saving nothing
+once a key has ended or an admin has been removed, even from a request that was on its way.
 
-**Checked at run time,** by the database, whichever route, job or other program writes. It refuses:
-- to mark a survey as sectioned if its saved sections leave a gap, overlap, are too short, run
-  across a break that counts, or differ too little
-- to mark it so under an earlier version of its route's settings
-- to give a route breaks that are nearer to each other than its minimum
-- to change, delete or add to the sections of a sectioned survey, or to take new settings that leave
-  them on show
-- to change or delete a reading, or to add one to a completed survey
-- to complete a survey that doesn't have exactly one reading for each ten metres
-- to delete, shorten or reopen a survey, or to change its route, truck, date or start
-- to begin a survey that's dated later than tomorrow
-- to delete an admin, unless one who was added later stays.
-
-It doesn't check that a saved section's cuts, mean and spread agree with the readings. Whoever may
-alter the tables can turn these checks off.
-
-**Only tested:**
-- Which of two close turns is kept, and the sections under drawn settings, against slow models.
-- Which settings are refused. That the sections on show follow the route's settings, through drawn
-  changes and crashes, and when engineers change them at the same moment.
-- The sections and comparisons that are sent, for drawn pairs of surveys, starts, minimums and page
-  sizes. Pages that are read as the settings change. The sheet.
-- That a part's rows have each of its ten metres once, and the figures of their own readings, and that the
-  list and the sheet agree, against a slow model, for drawn surveys, settings, ends and page sizes.
-  That its `inside_m` add up to its road, and that no reading outside it counts in the other two.
-  That asking for parts leaves the whole list as it was.
-- Uploads, against a model, and that every completed survey gets its sections, through retries, races
-  and crashes. That an `Idempotency-Key` begins one survey, even if its truck gets a new key.
-- That a waiting survey has just one job, and that a slow write isn't undone by another and doesn't
-  hold up another truck.
-- Who may do what, and that nothing is saved once a key has been revoked or replaced, even by a
-  request that was on its way.
-- That a restore ends every key, against a model and through faults, and that a restart or an upgrade
-  ends none. test/restore.py takes a real backup and restores it.
-- That a date after tomorrow gets 400, and an earlier one is accepted, at drawn times.
-- Which admin may remove which, against a model, from a new database and from an older one. That
-  nothing a removed admin asked for is saved afterward, for each kind of write. test/handover.py
-  races two copies of the built program.
-- That each list takes its own `next`, and no other list's.
-- That a truck can't tell what another has measured, and that a truck's key and the admin's password
-  aren't logged or saved as they are.
-- The largest survey, which test/largest.py runs through the built program while another truck is
-  uploading, and with the most cuts, joins and breaks. Its largest parts, as a list and as a sheet.
-  That no read of it goes past its CPU limit.
+### Large surveys
+Time and memory aren't proved. test/largest.py runs the largest survey, of 2,000 km, through the built
+program, and checks that no read of it goes past its CPU limit.
