@@ -9,8 +9,8 @@ The sections come from the cumulative difference method, which adds up how far e
 mean, and cuts the road where that running sum changes direction, unless a section would be too short.
 
 ## Running it
-You need Stet, and Postgres 14 or later. To try the service, run this from the project's folder. It starts
-a Postgres of its own with a database for development, and makes the tables and the first admin.
+You need Stet, and Postgres 14 or later. To try the service, run this from the project's folder. It
+starts a Postgres of its own with a database for development, and makes the tables and the first admin.
 
     export ADMIN_NAME=admin ADMIN_PASSWORD='choose a long password'
     stet run
@@ -244,7 +244,8 @@ It's proved that the sections' pieces inside a part add up to just the surveyed 
 It's also proved that a trimmed row has the figures of the readings that were loaded for it, and that
 trimming never leaves a row too short or too like its neighbor. A row stays whole only if trimming it,
 or the row beside it, would do that. It's only tested, against a slow model, that each piece gets one
-row with the right ends and inside figures, and that the list and the sheet agree.
+row with the right ends and inside figures, that the list and the sheet agree, and that nothing is
+saved.
 
 It's proved that a comparison's row has both surveys' means over the same road, and their difference.
 That it's given all the road that the two share is only tested, against a slow model.

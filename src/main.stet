@@ -1,5 +1,5 @@
 // Splits surveyed roads into sections of like roughness. Any number of copies can share the
-// database. NOTES.md lists the rules that must always hold, and README.md says what checks each.
+// database. NOTES.md lists the rules that must always hold, and README.md says what's proved.
 
 import backoff
 import cores

@@ -346,7 +346,7 @@ fn places_of(row: Section) -> List<Int> {
   List.filled_by((row.end_m - row.start_m) / 10, at => row.start_m + 10 * at)
 }
 
-// The rules 2 and 13 of NOTES.md.
+// The rules 2 and 3 of NOTES.md.
 fn Road.allows(self, rows: [Section]) -> Bool {
   for at, row in rows {
     if row.end_m - row.start_m < @settings.min_section_m <= 10 * @readings.size { return false }
